@@ -1,0 +1,53 @@
+import math { tau }
+
+expect are_uneven(100, 120) and are_uneven(120, 100)
+expect not are_uneven(100, 119) and not are_uneven(100, 100)
+
+// How closely the syllables keep to a pulse: 1 if they all start on it, and near 0 if they ignore
+// it.
+fn pulse_strength(lengths: [Int], period: Int) -> F64 {
+  var x = 0.0, y = 0.0, start = 0
+  for length in lengths {
+    angle = tau * F64(start % period) / F64(period)
+    x += angle.cos()
+    y += angle.sin()
+    start += length
+  }
+
+  x.hypot(y) / F64(lengths.size)
+}
+
+expect pulse_strength([250, 500, 750, 250], 250) > 0.99
+
+// Forty or so starts that fall purely by chance score about 0.14.
+test "the syllables keep to no pulse, from half a beat to a bar at any tempo" {
+  babbles = List.filled_by(100, seed => Babble(seed, 10_000).syllables.map(it => Int(it.length)))
+  for period in 230..=2400 by 10 {
+    expect babbles.sum(lengths => pulse_strength(lengths, period)) / 100.0 < 0.17
+  }
+}
+
+test "a count of the syllables doesn't tell the time" {
+  counts = List.filled_by(200, seed => Babble(seed, 8000).syllables.size).sorted()
+  expect counts[180] * 10 >= counts[20] * 14
+}
+
+test "a babble gives no sign of when it will end" (seed: Int, milliseconds: u16) {
+  short = Babble(seed, milliseconds).syllables
+  expect Babble(seed, Int(milliseconds) + 2000).syllables[..short.size] == short
+}
+
+test "the words appear as they're spoken" {
+  first = Syllable {
+    consonant: :b,
+    vowel: :a,
+    length: 100,
+    pitch: 99.0,
+    loudness: 1.0,
+    ends_word: true,
+  }
+
+  babble = Babble { syllables: [first, Syllable { ..first, consonant: :sh, length: 200 }] }
+  expect babble.words_by(99) == "ba"
+  expect babble.words_by(100) == "ba sha"
+}
