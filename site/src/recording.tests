@@ -1,0 +1,19 @@
+import ./cut { Gap }
+
+// Each beat is one sample, which holds the beat's number.
+fn counting_song() -> Master {
+  Master { samples: List.filled_by(32, beat => F32(beat)), beat_size: 1 }
+}
+
+test "a take that skips two beats" {
+  cut = Gap { leaves: 4, returns: 9 }.cut(:ahead, 2)
+  heard = counting_song().record_take(cut, [-1.0, -1.0, -1.0])
+  expect heard == [0.0, 1.0, 2.0, 3.0, -1.0, -1.0, -1.0, 9.0, 10.0, 11.0, 12.0, 13.0, 14.0]
+}
+
+test "uncovered, a slip back plays two beats twice" {
+  cut = Gap { leaves: 4, returns: 8 }.cut(:back, 2)
+  heard = counting_song().record_uncovered(cut, List.filled(6, F32(0.0)))
+  expect heard[4..10].map(sample => (sample / 0.85).round()) == [4.0, 5.0, 6.0, 7.0, 8.0, 9.0]
+  expect heard[10..12] == [8.0, 9.0]
+}
