@@ -61,3 +61,8 @@ pub fn Tune.can_be_placed(self, from_beat: Int, to_beat: Int) -> Bool {
   last = @notes.get(first + telltale_notes - 1) else return false
   last.end <= to_beat * ticks_per_beat
 }
+
+// The notes that start in a stretch of the tune.
+pub fn Tune.between(self, from_beat: Int, to_beat: Int) -> List<Note> {
+  @notes.filter(note => from_beat * ticks_per_beat <= note.start < to_beat * ticks_per_beat)
+}

@@ -1,0 +1,32 @@
+.boombox { position: relative; container-type: inline-size }
+svg { display: block; width: 100% }
+text { text-anchor: middle }
+
+.aerial { stroke: #b9b7c6; stroke-width: 4; stroke-linecap: round }
+.handle { fill: none; stroke: #8d8ba0; stroke-width: 12 }
+.feet { stroke: #0e0e1a; stroke-width: 9 }
+.key { fill: #dddbe4 }
+.key.record { fill: var(--announcer) }
+.case { fill: #bdbac8; stroke: #e4e2ec; stroke-width: 3 }
+.recess { fill: #17162a }
+.rim { stroke: #eceaf2; stroke-width: 4 }
+.cone { fill: #2b2942; stroke: #403d5c; stroke-width: 3 }
+.cap { fill: #8d8ba0 }
+
+.dial { stroke: var(--lamp); stroke-width: 8; stroke-dasharray: 1.5 7.3; opacity: 0.6 }
+.frequency { fill: var(--lamp); font-size: 12px }
+.needle { fill: #ff6647 }
+.lamp { fill: #3a2230 }
+.lamp-words { fill: #85606a; font-size: 14px; font-weight: 700; letter-spacing: 1px }
+
+.cassette { fill: #3b3857 }
+.sticker { fill: var(--paper) }
+.stripe { fill: #ee8a3c }
+.song-title { fill: #233a8c; font: italic 700 17px var(--font-label) }
+.tape-number { fill: var(--ink); font-size: 10px; letter-spacing: 2px }
+.reel { fill: none; stroke: var(--paper); stroke-width: 4 }
+.teeth { fill: none; stroke: var(--paper); stroke-width: 5; stroke-dasharray: 3 6.425 }
+
+@media (prefers-reduced-motion: reduce) {
+  .moving { transform: none }
+}

@@ -1,0 +1,36 @@
+// The tape deck plays one track at a time, and follows how far it has got.
+import ./signal { sample_rate }
+import ./speaker { Speaker }
+
+pub type Track = song | phrase(Int)
+
+// The latest track. It and its beat stay as they were when the deck stopped.
+pub var track: Track? = none
+pub var beat = 0.0
+pub var level = 0.0
+pub var has_no_sound = false
+pub live is_playing = play.running
+
+pub action play(chosen: Track, samples: List<F32>, beat_size: Size) {
+  restart if running
+
+  @has_no_sound = not Speaker.play(samples)
+  if @has_no_sound { return }
+  @track = chosen
+  loop {
+    // The sound's own clock keeps the picture in step, even after a hidden tab has missed frames.
+    at = (Speaker.seconds_played() * F64(sample_rate)).to_int_clamped(0, samples.size)
+    @beat = F64(at) / F64(beat_size)
+    @level = signal.level(samples, at)
+    if at == samples.size { return }
+    _ = await Window.next_frame()
+  }
+}
+
+pub fn eject() {
+  play.stop()
+  Speaker.stop()
+  @track = none
+  @beat = 0.0
+  @level = 0.0
+}

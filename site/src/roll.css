@@ -1,0 +1,18 @@
+.lane {
+  display: block;
+  width: 100%;
+  height: var(--lane-height, 10rem);
+  border-radius: 0.4rem;
+  background: var(--paper-shade);
+}
+
+line { vector-effect: non-scaling-stroke }
+.beat { stroke: var(--rule); opacity: 0.45 }
+.beat.phrase { stroke-width: 2; opacity: 1 }
+.playhead { stroke: var(--ink); stroke-width: 2 }
+.note { fill: var(--note-color, var(--ink)) }
+.note.sounding { fill: #ee7a1c }
+
+@media (max-width: 44rem) {
+  .lane { height: var(--lane-height, 6.5rem) }
+}

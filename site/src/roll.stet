@@ -1,0 +1,57 @@
+// Pictures of the tune, with time running to the right and higher notes drawn higher.
+// One unit across is one beat.
+import ./song { Song }
+import ./tune { Note, beats_per_phrase, song_beats, ticks_per_beat }
+
+const height = 25
+
+pub view SongRoll(song: Song, playhead: F64?) {
+  <Lane beats={song_beats} label="The notes of {song.title}" playhead={playhead}>
+    <Phrases/>
+    <Notes song={song} from={0} to={song_beats} playhead={playhead}/>
+  </Lane>
+}
+
+view Lane(beats: Int, label: Str, playhead: F64?, children: view()) {
+  <svg
+    class="lane"
+    viewBox="0 0 {beats} {height}"
+    preserveAspectRatio="none"
+    role="img"
+    aria-label={label}
+  >
+    children()
+    if playhead is some(x) { <line class="playhead" x1={x} x2={x} y2={height}/> }
+  </svg>
+}
+
+view Phrases() {
+  for beat in 1..song_beats {
+    <line class="beat" class.phrase={beat % beats_per_phrase == 0} x1={beat} x2={beat} y2={height}/>
+  }
+}
+
+// Draws the notes between two beats of the song, moved to the right by `shift` beats.
+view Notes(song: Song, from: Int, to: Int, playhead: F64?, shift: Int = 0, ...g) {
+  <g ...>
+    for note in song.tune.between(from, to) key note.start {
+      start = in_beats(note.start) + F64(shift)
+      end = min(in_beats(note.end), F64(to)) + F64(shift)
+      <rect
+        class="note"
+        class.sounding={playhead is some(beat) and start <= beat < end}
+        x={start}
+        y={top_of(note, song)}
+        width={end - start - 0.08}
+        height="2.2"
+        rx="0.15"
+        ry="0.9"
+      />
+    }
+  </g>
+}
+
+fn in_beats(ticks: Int) -> F64 { F64(ticks) / F64(ticks_per_beat) }
+
+// A tune reaches from 5 semitones below its tonic to 14 above.
+fn top_of(note: Note, song: Song) -> Int { 16 - (note.pitch - song.key.tonic) }
