@@ -1,0 +1,53 @@
+// Reads how the tune runs in a player's head, by finding which imaginary head answers as they do.
+import json { Json }
+import ./cut { Cut, Outcome }
+import ./heads { Habit, Head, heads_with }
+import ./tune { beats_per_phrase }
+
+// This many long takes are needed for a verdict, and one tape has them.
+const fewest_takes = 8
+
+pub data Answer { cut: Cut, said: Outcome }
+pub Answer is Json
+
+pub fn Answer.is_right(self) -> Bool { @said == @cut.outcome() }
+
+// A head needs more than a phrase to drift in.
+pub fn Answer.is_long(self) -> Bool { @cut.gap.length() > beats_per_phrase }
+
+pub fn score(answers: [Answer]) -> Int { answers.count(answer => answer.is_right()) }
+
+// Of the heads with some habit, the one that would have given the most of the player's answers.
+pub data Fit { head: Head, matches: Int }
+
+pub fn fit(habit: Habit, answers: [Answer]) -> Fit {
+  fits = heads_with(habit).map(head => Fit { head, matches: count_matches(head, answers) })
+  fits.min_by(it => -it.matches) else panic("every habit has a head")
+}
+
+fn count_matches(head: Head, answers: [Answer]) -> Int {
+  answers.count(answer => answer.is_long() and head.answer(answer.cut) == answer.said)
+}
+
+// Returns none if there are too few answers, or if no habit accounts for two thirds of them.
+pub fn verdict(answers: [Answer]) -> Habit? {
+  // A player who was always right is never told that their head drifts.
+  claim if answers.all(answer => answer.is_right()) { result is none or result == :steady }
+
+  long_takes = answers.count(answer => answer.is_long())
+  if long_takes < fewest_takes { return none }
+  for habit in [Habit.fast, Habit.slow, Habit.phrase] {
+    if 3 * fit(habit, answers).matches >= 2 * long_takes and stands_out(habit, answers) {
+      return habit
+    }
+  }
+
+  if 3 * fit(:steady, answers).matches >= 2 * long_takes { :steady } else { none }
+}
+
+// One slip is no habit, so a habit has to beat keeping time by two answers, and the others by one.
+fn stands_out(habit: Habit, answers: [Answer]) -> Bool {
+  matches = fit(habit, answers).matches
+  matches >= count_matches(:paced(100), answers) + 2
+    and Habit.all.all(other => other == habit or fit(other, answers).matches < matches)
+}

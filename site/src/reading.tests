@@ -1,0 +1,52 @@
+import random
+import ./cut { Gap }
+import ./tape { Tape }
+
+// The verdicts that a player who answers in this way gets from a hundred tapes.
+fn verdicts_for(say: fn(Cut) -> Outcome) -> List<Habit?> {
+  List.filled_by(100, i => verdict(Tape(i + 1).cuts.map(cut => Answer { cut, said: say(cut) })))
+}
+
+test "one tape usually finds a head's habit, and never gives it another fault" {
+  (head, habit) = each(
+    (Head.paced(100), Habit.steady),
+    (Head.paced(115), Habit.fast),
+    (Head.paced(135), Habit.fast),
+    (Head.paced(85), Habit.slow),
+    (Head.paced(65), Habit.slow),
+    (Head.phrase_jumper, Habit.phrase),
+  )
+  verdicts = verdicts_for(cut => head.answer(cut))
+  expect verdicts.count(it => it == habit) >= 90
+  expect verdicts.all(it => it == habit or it == :steady or it is none)
+}
+
+test "guessing seldom gets a verdict" {
+  var rng = random.new(1)
+  expect verdicts_for(_ => Outcome.all[rng.below(3)]).count(it => it is none) >= 85
+  expect verdicts_for(_ => :faithful).count(it => it is none) >= 85
+}
+
+fn faithful_takes(called_back: Size, called_right: Size) -> List<Answer> {
+  cut = Gap { leaves: 4, returns: 16 }.cut(:faithful, 2)
+  List.filled(called_back, Answer { cut, said: :back })
+    + List.filled(called_right, Answer { cut, said: :faithful })
+}
+
+test "a verdict needs eight long takes, and two thirds of them to agree" {
+  expect verdict([]) is none
+  expect verdict(faithful_takes(7, 0)) is none
+  expect verdict(faithful_takes(6, 2)) == :fast
+  expect verdict(faithful_takes(5, 3)) is none
+  expect verdict(faithful_takes(2, 6)) == :steady
+}
+
+test "of paces that fit equally well, the mildest is given" {
+  expect fit(:fast, faithful_takes(6, 2)) == Fit { head: :paced(110), matches: 6 }
+}
+
+test "short takes count toward the score, but not toward the verdict" {
+  short = Answer { cut: Gap { leaves: 4, returns: 12 }.cut(:back, 2), said: :back }
+  answers = List.filled(8, short)
+  expect score(answers) == 8 and verdict(answers) is none and fit(:steady, answers).matches == 0
+}
