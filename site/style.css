@@ -29,6 +29,8 @@ main {
   max-width: 66rem;
   margin: 0 auto;
   padding: 0.75rem 1.25rem 3rem;
+  color: inherit;
+  background: none;
 }
 
 /* The title and the boombox, which stands on the card below it. */
@@ -59,7 +61,7 @@ main {
   box-shadow: 0 1.5rem 3rem #0007;
 }
 
-.inlay h2 { font-size: 1.7rem; line-height: 1.2 }
+.inlay h2 { font: 700 1.75rem/1.2 var(--font-heading) }
 .inlay p { font-size: 1rem }
 .inlay hgroup p { color: var(--faded-ink) }
 

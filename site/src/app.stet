@@ -3,6 +3,7 @@ import ./deck
 import ./game
 import ./learn_screen { LearnScreen }
 import ./speaker { Speaker, WebAudio }
+import ./take_screen { TakeScreen }
 
 with Speaker = WebAudio {}
 
@@ -17,13 +18,16 @@ view Page() {
       </hgroup>
       <Boombox song={game.tape.song}/>
     </header>
-    <section class="inlay">
+    <section class="inlay" tabindex="-1">
       if deck.has_no_sound {
         <p class="alert danger" role="alert">
           "This browser can't make sound, and the game is played by ear."
         </p>
       }
-      <LearnScreen/>
+      match game.screen {
+        :learning => <LearnScreen/>
+        :taping => <TakeScreen/>
+      }
     </section>
   </main>
 }

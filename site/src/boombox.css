@@ -27,6 +27,31 @@ text { text-anchor: middle }
 .reel { fill: none; stroke: var(--paper); stroke-width: 4 }
 .teeth { fill: none; stroke: var(--paper); stroke-width: 5; stroke-dasharray: 3 6.425 }
 
+/* The announcer's words cover the cassette, as his voice covers the song. */
+.on-air .lamp { fill: #ff4a2e; filter: drop-shadow(0 0 8px #ff4a2e) }
+.on-air .lamp-words { fill: white }
+
+.bubble {
+  position: absolute;
+  inset: 36% 24% 5%;
+  padding: 2.5cqw 3.5cqw;
+  border: 0.6cqw solid var(--paper);
+  border-radius: 6cqw 6cqw 0 6cqw;
+  background: var(--announcer);
+  box-shadow: 0 1cqw 3cqw #0008;
+  rotate: -3deg;
+}
+
+.bubble p {
+  display: flex;
+  align-items: flex-end;
+  height: 100%;
+  overflow: hidden;
+  overflow-wrap: anywhere;
+  text-align: left;
+  font: italic 700 4.4cqw/1.2 var(--font-heading);
+}
+
 @media (prefers-reduced-motion: reduce) {
   .moving { transform: none }
 }

@@ -1,8 +1,11 @@
 import ./deck
+import ./game
 import ./song { Song }
 
 pub view Boombox(song: Song) {
-  <div class="boombox">
+  is_on_air = game.progress == :talking
+
+  <div class="boombox" class.on-air={is_on_air}>
     <svg
       viewBox="0 0 640 300"
       role="img"
@@ -26,8 +29,12 @@ pub view Boombox(song: Song) {
       <Tuner station={song.number % 40}/>
       <Loudspeaker x={108}/>
       <Loudspeaker x={532}/>
-      <Cassette song={song} turn={deck.beat * 50.0}/>
+      // The reels stand still while he talks, or their turns could be counted.
+      <Cassette song={song} turn={if is_on_air { 0.0 } else { deck.beat * 50.0 }}/>
     </svg>
+    if is_on_air {
+      <div class="bubble" aria-hidden="true"><p>{game.words_so_far()}</p></div>
+    }
   </div>
 }
 

@@ -1,15 +1,46 @@
 // The state of the game, and the moves that a player can make.
+import ./babble { Babble }
 import ./band
+import ./cut { Outcome }
 import ./deck
+import ./reading { Answer }
 import ./recording { Master }
+import ./signal { samples_per_millisecond }
 import ./song { SongNumber }
-import ./tape { Tape }
+import ./tape { Tape, takes_per_tape }
 import ./tune { beats_per_phrase }
+import ./voice
+
+pub type Screen = learning | taping
+
+// How far the take has got. It's `stopped` if the deck was stopped or is playing something else.
+pub type Progress = stopped | lead_in | talking | returned
 
 var number: SongNumber = 1
 pub live tape = Tape(@number)
 live beat_size = band.samples_per_beat(@tape.song.tempo)
 live master = Master { samples: band.perform(@tape.song), beat_size: @beat_size }
+
+pub var screen = Screen.learning
+pub var answers: List<Answer> = []
+pub var take_index = 0
+pub live cut = @tape.cuts[@take_index]
+pub live answer = @answers.get(@take_index)
+
+// The announcer says something new each time, so that his words can't be learned as a clock.
+var babble = Babble(0, 0)
+
+pub live progress: Progress = match deck.track {
+  some(:interrupted) if deck.beat < F64(@cut.gap.leaves) => :lead_in
+  some(:interrupted) if deck.beat < F64(@cut.due()) => :talking
+  some(:interrupted) => :returned
+  else => :stopped
+}
+
+pub fn words_so_far() -> Text {
+  samples = (deck.beat - F64(@cut.gap.leaves)) * F64(@beat_size)
+  @babble.words_by(samples.to_int_clamped() / samples_per_millisecond)
+}
 
 // The beat of the song that's sounding, while the player is listening to the song by itself.
 pub live song_beat = match deck.track {
@@ -23,4 +54,26 @@ pub fn play_song() { deck.play(:song, @master.samples, @beat_size) }
 pub fn play_phrase(phrase: Int) {
   size = beats_per_phrase * @beat_size
   deck.play(:phrase(phrase), @master.samples[phrase * size..(phrase + 1) * size], @beat_size)
+}
+
+pub fn play_take() {
+  deck.play(:interrupted, @master.record_take(@cut, new_talk()), @beat_size)
+}
+
+fn new_talk() -> List<F32> {
+  size = @cut.talk * @beat_size
+  @babble = Babble(Random.below(1_000_000_000), size.ceil_div(samples_per_millisecond))
+  voice.speak(@babble, size)
+}
+
+// Goes on to the first take that has no answer.
+pub fn go_on() {
+  if @answers.size == takes_per_tape { return }
+  @screen = :taping
+  @take_index = @answers.size
+  play_take()
+}
+
+pub fn say(said: Outcome) {
+  if @progress == :returned and @answer is none { @answers.push(Answer { cut: @cut, said }) }
 }

@@ -5,6 +5,8 @@ import ./roll { SongRoll }
 import ./tune { beats_per_phrase, song_beats }
 
 pub view LearnScreen() {
+  live has_listened = deck.track is not none and not deck.is_playing
+
   song = game.tape.song
 
   <hgroup>
@@ -24,15 +26,17 @@ pub view LearnScreen() {
     </div>
   </div>
   <div class="controls">
-    <button
-      class="primary"
-      on.click={if deck.is_playing { deck.eject() } else { game.play_song() }}
-    >
-      if deck.is_playing {
-        <Icon name={icons.square}/>"Stop"
-      } else {
-        <Icon name={icons.play}/>"Play the song"
-      }
+    <SongButton class.primary={not @has_listened}/>
+    <button class.primary={@has_listened} on.click={game.go_on()}>
+      <Icon name={icons.cassette_tape}/>"Start taping"
     </button>
   </div>
+}
+
+pub view SongButton(...button) {
+  is_playing = game.song_beat is not none
+  <button on.click={if is_playing { deck.eject() } else { game.play_song() }} ...>
+    <Icon name={if is_playing { icons.square } else { icons.play }}/>
+    if is_playing { "Stop the song" } else { "Play the song" }
+  </button>
 }

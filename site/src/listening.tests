@@ -1,6 +1,8 @@
-// A speaker for page tests, which keeps time by the test's clock.
+// Helpers for page tests.
+import test_tabs { BrowserTab, becomes_true, css, open_tab, wait }
 import ./speaker { Speaker }
 
+// This speaker keeps time by the test's clock.
 pub data FakeSpeaker { works: Bool = true, started: Moment = Moment.epoch() }
 
 pub FakeSpeaker is Speaker {
@@ -12,4 +14,27 @@ pub FakeSpeaker is Speaker {
   fn stop(self) {}
 
   fn seconds_played(self) -> F64 { F64((Clock.now() - @started).ms()) / 1000.0 }
+}
+
+// Tape 1 is "Velvet Parade", at 110 beats a minute.
+pub fn open_game(address: Str = "/?tape=1") -> BrowserTab {
+  tab = open_tab(address)
+  tab.set_frame_rate(4)
+  tab
+}
+
+pub fn heading(tab: BrowserTab) -> Text { tab.texts(css(".inlay h2")).join(" ") }
+
+// Clicks a button that plays something.
+pub fn start(tab: BrowserTab, button: Str) {
+  tab.click(button)
+  release_clock()
+}
+
+// A fake's clock stands still through the first wait after a click, so this gets that wait over.
+fn release_clock() { wait(1ms) }
+
+pub fn wait_for_return(tab: BrowserTab) {
+  release_clock()
+  expect becomes_true(20s, () => tab.is_enabled("Carried on"))
 }

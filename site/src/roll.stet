@@ -1,5 +1,7 @@
 // Pictures of the tune, with time running to the right and higher notes drawn higher.
 // One unit across is one beat.
+import random
+import ./cut { Cut }
 import ./song { Song }
 import ./tune { Note, beats_per_phrase, song_beats, ticks_per_beat }
 
@@ -10,6 +12,36 @@ pub view SongRoll(song: Song, playhead: F64?) {
     <Phrases/>
     <Notes song={song} from={0} to={song_beats} playhead={playhead}/>
   </Lane>
+}
+
+// A take that has no answer yet. The cover is always the same from where it starts to the edge, and
+// there's no playhead on it, so it shows neither how long he has talked nor where the song is.
+pub view TakeRoll(song: Song, cut: Cut, beat: F64) {
+  leaves = cut.gap.leaves
+  playhead = if beat < F64(leaves) { some(beat) } else { none }
+
+  <Lane beats={song_beats} label="What you've taped so far" playhead={playhead}>
+    <Phrases/>
+    <Notes song={song} from={0} to={beat.ceil().to_int_clamped(0, leaves)} playhead={playhead}/>
+    if playhead is none { <Cover from={leaves} to={song_beats}/> }
+  </Lane>
+}
+
+view Cover(from: Int, to: Int) {
+  <rect class="cover" x={from} width={to - from} height={height}/>
+  <polyline class="scribble" points={scribble(from, to)}/>
+}
+
+fn scribble(from: Int, to: Int) -> Text {
+  var rng = random.new(from), points = "", x = F64(from) + 0.2, side = 1.0
+  while x < F64(to) - 0.2 {
+    y = F64(height) * (0.5 + 0.4 * side * rng.float() * rng.float())
+    points.add("{x.to_fixed(2)},{y.to_fixed(1)} ")
+    x += 0.04 + 0.16 * rng.float()
+    side = -side
+  }
+
+  points
 }
 
 view Lane(beats: Int, label: Str, playhead: F64?, children: view()) {

@@ -1,0 +1,2 @@
+.right { color: var(--music) }
+.wrong { color: var(--announcer) }

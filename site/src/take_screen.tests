@@ -1,0 +1,83 @@
+import test_tabs { BrowserTab, becomes_true, css, wait }
+import ./band
+import ./composer { compose }
+import ./listening { FakeSpeaker, heading, open_game, start, wait_for_return }
+import ./speaker { Speaker }
+
+with test_tabs, Speaker = FakeSpeaker {}
+
+// In this take the song leaves at beat 6, he talks for 3 beats, and it returns at beat 12.
+fn first_take() -> BrowserTab {
+  tab = open_game()
+  start(tab, "Start taping")
+  tab
+}
+
+test "a take can't be answered until the music is back" {
+  tab = first_take()
+  wait(3s)
+  expect heading(tab) == "Sing along in your head" and tab.is_disabled("Carried on")
+  wait(1800ms)
+  expect heading(tab) == "Oh no, it's him. Keep it going…" and tab.is_disabled("Carried on")
+  expect tab.count(css(".on-air .bubble")) == 1
+  wait(500ms)
+  expect heading(tab) == "It's back. At the right place?" and tab.count(css(".bubble")) == 0
+  tab.click("Skipped ahead")
+  expect heading(tab) == "Yes! It skipped ahead 3 beats."
+}
+
+test "the speaker plays the jump that the page reports" {
+  _ = first_take()
+  (song, beat) = (band.perform(compose(1)), 17_454)
+  heard = Speaker.play.calls[0].args.samples
+  expect heard[..6 * beat] == song[..6 * beat]
+  expect heard[9 * beat..] == song[12 * beat..18 * beat]
+}
+
+test "nothing on the page keeps time while he talks, or shows where the song came back" {
+  tab = first_take()
+  wait(3s)
+  expect tab.count(css(".playhead")) == 1 and tab.count(css(`.teeth[transform="rotate(0)"]`)) == 0
+  wait(1s)
+  expect tab.count(css(".playhead")) == 0 and tab.count(css(`.teeth[transform="rotate(0)"]`)) == 2
+  expect tab.attribute(css(".cover"), "width") == "26" and tab.count(css(".note")) == 7
+  wait(2s)
+  expect tab.count(css(".playhead")) == 0 and tab.count(css(".sounding")) == 0
+  expect tab.attribute(css(".cover"), "width") == "26" and tab.count(css(".note")) == 7
+}
+
+test "a stopped take has to be heard again, and he says something new" {
+  tab = first_take()
+  wait(4s)
+  tab.click("Stop the tape")
+  wait(10s)
+  expect Speaker.stop.calls.size == 1
+  expect heading(tab) == "The tape is stopped" and tab.is_disabled("Carried on")
+  tab.click("Start this take again")
+  wait_for_return(tab)
+  (first, second) = (Speaker.play.calls[0].args.samples, Speaker.play.calls[1].args.samples)
+  expect first.size == second.size and first != second
+}
+
+test "a wrong answer is marked, and the next take starts from the top" {
+  tab = first_take()
+  wait(30s)
+  tab.click("Slipped back")
+  expect heading(tab) == "Not quite. It skipped ahead 3 beats."
+  tab.click("Next take")
+  expect tab.is_visible("Take 2 of 10") and tab.is_disabled("Carried on")
+  wait_for_return(tab)
+  tab.click("Carried on")
+  expect heading(tab) == "Yes! It carried on."
+  expect tab.name_of(css(".marks")) == "1 right out of 2"
+  expect tab.count(css(".marks .wrong + .right")) == 1
+}
+
+test "a take that ends in a hidden tab waits for its answer" {
+  tab = first_take()
+  tab.hide()
+  wait(1m)
+  tab.show()
+  wait(1s)
+  expect tab.is_enabled("Carried on")
+}
