@@ -49,6 +49,12 @@ pub live song_beat = match deck.track {
   else => none
 }
 
+// How many beats of the take have gone by, while it's playing.
+pub live take_beat = match deck.track {
+  some(:interrupted | :uncovered) if deck.is_playing => some(deck.beat)
+  else => none
+}
+
 pub fn play_song() { deck.play(:song, @master.samples, @beat_size) }
 
 pub fn play_phrase(phrase: Int) {
@@ -58,6 +64,10 @@ pub fn play_phrase(phrase: Int) {
 
 pub fn play_take() {
   deck.play(:interrupted, @master.record_take(@cut, new_talk()), @beat_size)
+}
+
+pub fn play_uncovered() {
+  deck.play(:uncovered, @master.record_uncovered(@cut, new_talk()), @beat_size)
 }
 
 fn new_talk() -> List<F32> {

@@ -3,6 +3,7 @@ import icons { Icon }
 import ./game
 import ./learn_screen { SongButton }
 import ./reading { Answer }
+import ./roll { Comparison }
 import ./wording
 
 pub view Reveal(answer: Answer) {
@@ -15,10 +16,20 @@ pub view Reveal(answer: Answer) {
       }
       "It {wording.describe_jump(answer.cut).lower_ascii()}."
     </h2>
+    <p>{wording.explain(answer)}</p>
   </hgroup>
+  <Comparison
+    song={game.tape.song}
+    cut={answer.cut}
+    take_beat={game.take_beat}
+    song_beat={game.song_beat}
+  />
   <div class="controls">
     <button class="primary" autofocus on.click={game.go_on()}>
       "Next take"<Icon name={icons.arrow_right}/>
+    </button>
+    <button on.click={game.play_uncovered()}>
+      <Icon name={icons.mic_off}/>"Hear what he covered"
     </button>
     <SongButton/>
   </div>

@@ -15,6 +15,24 @@ line, polyline { vector-effect: non-scaling-stroke }
 .cover { fill: var(--announcer) }
 .scribble { fill: none; stroke: #ffd9b0; stroke-width: 1.5; stroke-linejoin: round }
 
+.comparison { --lane-height: 4.9rem; display: grid; grid-template-columns: auto minmax(0, 1fr); column-gap: 0.3rem }
+.comparison small { color: var(--faded-ink); font-size: 0.8rem; text-align: center }
+.comparison small:not(.due-label) { writing-mode: vertical-rl; rotate: 180deg }
+.ribbon { grid-column: 2; display: block; width: 100%; height: 1.75rem }
+.ribbon, .return { fill: #b4dbc9 }
+.returned { --note-color: var(--music) }
+.unheard { --note-color: #a99f92 }
+.due { stroke: var(--announcer); stroke-width: 2; stroke-dasharray: 5 3 }
+
+.comparison .due-label {
+  grid-column: 2;
+  width: max-content;
+  margin-bottom: -0.75rem;
+  translate: -50%;
+  color: var(--announcer);
+  font-weight: 700;
+}
+
 @media (max-width: 44rem) {
   .lane { height: var(--lane-height, 6.5rem) }
 }

@@ -1,7 +1,7 @@
 // Pictures of the tune, with time running to the right and higher notes drawn higher.
 // One unit across is one beat.
 import random
-import ./cut { Cut }
+import ./cut { Cut, return_beats }
 import ./song { Song }
 import ./tune { Note, beats_per_phrase, song_beats, ticks_per_beat }
 
@@ -25,6 +25,55 @@ pub view TakeRoll(song: Song, cut: Cut, beat: F64) {
     <Notes song={song} from={0} to={beat.ceil().to_int_clamped(0, leaves)} playhead={playhead}/>
     if playhead is none { <Cover from={leaves} to={song_beats}/> }
   </Lane>
+}
+
+// The take above the song, with a ribbon from the notes that came back to where they belong.
+pub view Comparison(song: Song, cut: Cut, take_beat: F64?, song_beat: F64?) {
+  (leaves, returns, due) = (cut.gap.leaves, cut.gap.returns, cut.due())
+
+  // A take that slips back can run on past the end of the song.
+  beats = max(song_beats, due + return_beats)
+
+  <div class="comparison">
+    <small>"Your tape"</small>
+    <Lane beats={beats} label="Your tape, with {cut.talk} beats of talk" playhead={take_beat}>
+      <Notes song={song} from={0} to={leaves} playhead={take_beat}/>
+      <Cover from={leaves} to={due}/>
+      <Return song={song} from={returns} at={due} playhead={take_beat}/>
+    </Lane>
+    <Ribbon beats={beats} top={due} bottom={returns}/>
+    <small>"The song"</small>
+    <Lane
+      beats={beats}
+      label="The song, which came back at beat {returns + 1}"
+      playhead={song_beat}
+    >
+      <Phrases/>
+      <Notes song={song} from={0} to={leaves} playhead={song_beat}/>
+      <Notes class="unheard" song={song} from={leaves} to={song_beats} playhead={song_beat}/>
+      <Return song={song} from={returns} at={returns} playhead={song_beat}/>
+      <line class="due" x1={due} x2={due} y2={height}/>
+    </Lane>
+    <small class="due-label" style.margin-left="{100.0 * F64(due) / F64(beats)}%">"due here"</small>
+  </div>
+}
+
+view Return(song: Song, from: Int, at: Int, playhead: F64?) {
+  <rect class="return" x={at} width={return_beats} height={height}/>
+  <Notes
+    class="returned"
+    song={song}
+    from={from}
+    to={from + return_beats}
+    shift={at - from}
+    playhead={playhead}
+  />
+}
+
+view Ribbon(beats: Int, top: Int, bottom: Int) {
+  <svg class="ribbon" viewBox="0 0 {beats} 1" preserveAspectRatio="none" aria-hidden="true">
+    <polygon points="{top},0 {top + return_beats},0 {bottom + return_beats},1 {bottom},1"/>
+  </svg>
 }
 
 view Cover(from: Int, to: Int) {

@@ -1,0 +1,40 @@
+import test_tabs { BrowserTab, css, wait }
+import ./listening { FakeSpeaker, open_game, start, wait_for_return }
+import ./speaker { Speaker }
+
+with test_tabs, Speaker = FakeSpeaker {}
+
+// In this take the song leaves at beat 6, he talks for 3 beats, and it returns at beat 12.
+fn miss_first_take() -> BrowserTab {
+  tab = open_game()
+  tab.click("Start taping")
+  wait_for_return(tab)
+  tab.click("Carried on")
+  tab
+}
+
+test "the picture shows where the song was due, and where it came back" {
+  tab = miss_first_take()
+  expect tab.is_visible(
+    "He talked for 3 beats. You said “carried on”, as if your head was running ahead."
+  )
+  expect tab.attribute(css(".cover"), "x") == "6" and tab.attribute(css(".cover"), "width") == "3"
+  expect tab.attribute(css(".due"), "x1") == "9"
+  expect tab.attribute(css(".ribbon polygon"), "points") == "9,0 15,0 18,1 12,1"
+
+  // The first note back is 7 semitones above the tonic.
+  on_tape = css(".lane:has(.cover) .returned .note:first-child")
+  in_song = css(".lane:has(.due) .returned .note:first-child")
+  expect tab.attribute(on_tape, "x") == "9" and tab.attribute(in_song, "x") == "12"
+  expect tab.attribute(on_tape, "y") == "9" and tab.attribute(in_song, "y") == "9"
+}
+
+test "hearing what he covered replays the take, with only his part changed" {
+  tab = miss_first_take()
+  start(tab, "Hear what he covered")
+  wait(4s)
+  expect tab.count(css(".lane:has(.cover) .playhead")) == 1 and tab.count(css(".bubble")) == 0
+  (covered, uncovered) = (Speaker.play.calls[0].args.samples, Speaker.play.calls[1].args.samples)
+  expect covered != uncovered and covered[9 * 17_454..] == uncovered[9 * 17_454..]
+  expect tab.name_of(css(".marks")) == "0 right out of 1"
+}
