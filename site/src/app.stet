@@ -2,6 +2,7 @@ import ./boombox { Boombox }
 import ./deck
 import ./game
 import ./learn_screen { LearnScreen }
+import ./report_screen { ReportScreen }
 import ./speaker { Speaker, WebAudio }
 import ./take_screen { TakeScreen }
 
@@ -27,6 +28,7 @@ view Page() {
       match game.screen {
         :learning => <LearnScreen/>
         :taping => <TakeScreen/>
+        :report => <ReportScreen/>
       }
     </section>
   </main>

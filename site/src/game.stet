@@ -11,7 +11,7 @@ import ./tape { Tape, takes_per_tape }
 import ./tune { beats_per_phrase }
 import ./voice
 
-pub type Screen = learning | taping
+pub type Screen = learning | taping | report
 
 // How far the take has got. It's `stopped` if the deck was stopped or is playing something else.
 pub type Progress = stopped | lead_in | talking | returned
@@ -23,6 +23,7 @@ live master = Master { samples: band.perform(@tape.song), beat_size: @beat_size 
 
 pub var screen = Screen.learning
 pub var answers: List<Answer> = []
+pub live is_finished = @answers.size == takes_per_tape
 pub var take_index = 0
 pub live cut = @tape.cuts[@take_index]
 pub live answer = @answers.get(@take_index)
@@ -76,9 +77,14 @@ fn new_talk() -> List<F32> {
   voice.speak(@babble, size)
 }
 
-// Goes on to the first take that has no answer.
+// Goes on to the first take that has no answer, or else to the report.
 pub fn go_on() {
-  if @answers.size == takes_per_tape { return }
+  if @is_finished {
+    deck.eject()
+    @screen = :report
+    return
+  }
+
   @screen = :taping
   @take_index = @answers.size
   play_take()

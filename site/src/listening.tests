@@ -38,3 +38,22 @@ pub fn wait_for_return(tab: BrowserTab) {
   release_clock()
   expect becomes_true(20s, () => tab.is_enabled("Carried on"))
 }
+
+// Answers a take for each letter, which is b for back, c for carried on or a for ahead.
+pub fn answer_takes(tab: BrowserTab, letters: Str) {
+  for letter in letters.chars {
+    if tab.is_visible("Next take") { tab.click("Next take") }
+    wait_for_return(tab)
+    tab.click(match letter {
+      'b' => "Slipped back"
+      'c' => "Carried on"
+      else => "Skipped ahead"
+    })
+  }
+}
+
+pub fn finish_tape(tab: BrowserTab, letters: Str) {
+  tab.click("Start taping")
+  answer_takes(tab, letters)
+  tab.click("See how your head runs")
+}

@@ -26,7 +26,8 @@ pub view Reveal(answer: Answer) {
   />
   <div class="controls">
     <button class="primary" autofocus on.click={game.go_on()}>
-      "Next take"<Icon name={icons.arrow_right}/>
+      if game.is_finished { "See how your head runs" } else { "Next take" }
+      <Icon name={icons.arrow_right}/>
     </button>
     <button on.click={game.play_uncovered()}>
       <Icon name={icons.mic_off}/>"Hear what he covered"

@@ -1,5 +1,6 @@
 // Puts cuts and readings into words.
 import ./cut { Cut }
+import ./heads { Habit, Head }
 import ./reading { Answer }
 
 pub fn describe_jump(cut: Cut) -> Text {
@@ -21,4 +22,29 @@ pub fn explain(answer: Answer) -> Text {
   talk = "He talked for {answer.cut.talk} beats."
   if answer.is_right() { return "{talk} You didn't lose the thread." }
   "{talk} You said “{answer.said.label.lower_ascii()}”, as if your head was {head_place(answer)}."
+}
+
+pub table headline(verdict: Habit?) -> Str {
+  some(:steady) => "The tune in your head keeps time"
+  some(:fast)   => "The tune in your head runs fast"
+  some(:slow)   => "The tune in your head runs slow"
+  some(:phrase) => "The tune in your head jumps to the start of a phrase"
+  none          => "The tune in your head is hard to pin down"
+}
+
+pub table advice(verdict: Habit?) -> Str {
+  some(:steady) => "He can talk all he likes. You and the song tend to come out together."
+  some(:fast)   => "You get there before the song does. Try giving the long notes their full length."
+  some(:slow)   => "The song gets there before you do. Try keeping the drums going along with the tune."
+  some(:phrase) => "A new phrase feels right to you, even when it's early or late. Try singing each one to its end."
+  none          => "No one habit explains these answers. It helps to play a song a few more times before you tape it."
+}
+
+pub fn describe_head(head: Head) -> Text {
+  match head {
+    :paced(100) => "Keeps time"
+    :paced(pace) if pace > 100 => "Runs {pace - 100}% fast"
+    :paced(pace) => "Runs {100 - pace}% slow"
+    :phrase_jumper => "Jumps to a phrase"
+  }
 }

@@ -1,0 +1,35 @@
+import test_tabs { css }
+import ./listening { FakeSpeaker, finish_tape, heading, open_game }
+import ./speaker { Speaker }
+
+with test_tabs, Speaker = FakeSpeaker {}
+
+// Tape 1's jumps are +3, 0, +2, +2, -2, -2, +2, +2, 0 and -2 beats. These answers, and the meters
+// that follow from them, were worked out by hand.
+test "a player who gains a fifth on the long takes is told so" {
+  set_time_limit(60s)
+  tab = open_game()
+  finish_tape(tab, "acccbbcbbb")
+  expect heading(tab) == "The tune in your head runs fast"
+  expect tab.texts(css(".score")) == ["5 of 10 right"]
+  expect tab.texts(css(".habit"))
+    == ["Keeps time", "Runs 20% fast", "Runs 10% slow", "Jumps to a phrase"]
+  expect tab.texts(css(".matches")) == ["3 of 8", "8 of 8", "0 of 8", "5 of 8"]
+  expect tab.count(css(".lit")) == 16 and tab.count(css(".chosen .lit")) == 8
+  expect tab.count(css("tbody tr")) == 10 and tab.count(css("tbody .wrong")) == 5
+  expect tab.texts(css("tbody tr:nth-child(4) > *"))
+    == ["Take 4", "10 beats", "Skipped ahead 2 beats", "Carried on", "running ahead"]
+}
+
+test "each other kind of player gets their own verdict" {
+  set_time_limit(60s)
+  (letters, verdict) = each(
+    ("acaabbaacb", "keeps time"),
+    ("acaaccaaac", "runs slow"),
+    ("accacbcbcb", "jumps to the start of a phrase"),
+    ("bbbbaabccc", "is hard to pin down"),
+  )
+  tab = open_game()
+  finish_tape(tab, letters)
+  expect heading(tab) == "The tune in your head {verdict}"
+}
