@@ -1,8 +1,11 @@
+import widgets/dialog
+import widgets/toasts
 import ./boombox { Boombox }
 import ./deck
 import ./game
 import ./learn_screen { LearnScreen }
 import ./report_screen { ReportScreen }
+import ./shelf_view { ShelfView }
 import ./speaker { Speaker, WebAudio }
 import ./take_screen { TakeScreen }
 
@@ -31,5 +34,8 @@ view Page() {
         :report => <ReportScreen/>
       }
     </section>
+    if not game.shelved.tapes.is_empty() { <ShelfView/> }
+    <dialog.ConfirmDialog/>
+    <toasts.ToastList/>
   </main>
 }

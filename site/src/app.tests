@@ -1,12 +1,12 @@
-import test_tabs { css, open_tab, role, wait }
+import test_tabs { css, role, wait }
 import ./band
 import ./composer { compose }
-import ./listening { FakeSpeaker }
+import ./listening { FakeSpeaker, open_game, start }
 
 test "the song plays to its end, with one note lit at a time"
     with test_tabs, Speaker = FakeSpeaker {} {
-  tab = open_tab("/")
-  tab.click("Play the song")
+  tab = open_game()
+  start(tab, "Play the song")
   wait(1s)
   expect tab.count(css(".sounding")) == 1
   expect Speaker.play.calls[0].args.samples == band.perform(compose(1))
@@ -15,7 +15,7 @@ test "the song plays to its end, with one note lit at a time"
 }
 
 test "a browser with no sound says so" with test_tabs, Speaker = FakeSpeaker { works: false } {
-  tab = open_tab("/")
-  tab.click("Play the song")
+  tab = open_game()
+  start(tab, "Play the song")
   expect tab.has_text(role(:alert), "can't make sound")
 }

@@ -28,8 +28,8 @@ pub action play(chosen: Track, samples: List<F32>, beat_size: Size) {
 }
 
 pub fn eject() {
+  if @is_playing { Speaker.stop() }
   play.stop()
-  Speaker.stop()
   @track = none
   @beat = 0.0
   @level = 0.0

@@ -1,12 +1,15 @@
 // The state of the game, and the moves that a player can make.
+import router
+import storage
 import ./babble { Babble }
 import ./band
 import ./cut { Outcome }
 import ./deck
 import ./reading { Answer }
 import ./recording { Master }
+import ./shelf { Shelf }
 import ./signal { samples_per_millisecond }
-import ./song { SongNumber }
+import ./song { SongNumber, song_count }
 import ./tape { Tape, takes_per_tape }
 import ./tune { beats_per_phrase }
 import ./voice
@@ -16,15 +19,31 @@ pub type Screen = learning | taping | report
 // How far the take has got. It's `stopped` if the deck was stopped or is playing something else.
 pub type Progress = stopped | lead_in | talking | returned
 
-var number: SongNumber = 1
+live saved = storage.slot("shelf", Shelf {})
+pub live shelved = @saved.value
+
+// The address says which tape is in the deck. If it doesn't, the game picks one.
+var picked_number: SongNumber = @shelved.unfinished() else random_number()
+live number = number_in_address() else @picked_number
 pub live tape = Tape(@number)
 live beat_size = band.samples_per_beat(@tape.song.tempo)
 live master = Master { samples: band.perform(@tape.song), beat_size: @beat_size }
 
-pub var screen = Screen.learning
-pub var answers: List<Answer> = []
+pub live answers = @shelved.answers_to(@number)
 pub live is_finished = @answers.size == takes_per_tape
+
+// Another tab may answer takes or clear the shelf, so the screen follows what's saved.
+var is_taping = false
 pub var take_index = 0
+
+pub live screen: Screen = if @is_taping and @take_index <= @answers.size {
+  :taping
+} else if @is_finished {
+  :report
+} else {
+  :learning
+}
+
 pub live cut = @tape.cuts[@take_index]
 pub live answer = @answers.get(@take_index)
 
@@ -79,17 +98,37 @@ fn new_talk() -> List<F32> {
 
 // Goes on to the first take that has no answer, or else to the report.
 pub fn go_on() {
-  if @is_finished {
-    deck.eject()
-    @screen = :report
-    return
-  }
-
-  @screen = :taping
+  if @is_finished { return stop_taping() }
+  @is_taping = true
   @take_index = @answers.size
   play_take()
 }
 
-pub fn say(said: Outcome) {
-  if @progress == :returned and @answer is none { @answers.push(Answer { cut: @cut, said }) }
+fn stop_taping() {
+  deck.eject()
+  @is_taping = false
 }
+
+pub fn say(said: Outcome) {
+  if @progress != :returned { return }
+  (song, index, given) = (@tape.song, @take_index, Answer { cut: @cut, said })
+  @saved.change(it => it.record(song.number, song.title, index, given))
+}
+
+pub fn new_tape() { router.push("?tape={random_number()}") }
+
+pub fn clear_shelf() {
+  stop_taping()
+  @saved.set(Shelf {})
+}
+
+task load_tape {
+  restart on @number
+
+  stop_taping()
+  if number_in_address() is none { router.replace("?tape={@number}") }
+}
+
+fn number_in_address() -> SongNumber? { SongNumber.of(try (try router.query("tape")).to_int()) }
+
+fn random_number() -> SongNumber { 1 + Random.below(song_count) }

@@ -28,7 +28,12 @@ pub view LearnScreen() {
   <div class="controls">
     <SongButton class.primary={not @has_listened}/>
     <button class.primary={@has_listened} on.click={game.go_on()}>
-      <Icon name={icons.cassette_tape}/>"Start taping"
+      <Icon name={icons.cassette_tape}/>
+      if game.answers.is_empty() {
+        "Start taping"
+      } else {
+        "Go on with take {game.answers.size + 1}"
+      }
     </button>
   </div>
 }

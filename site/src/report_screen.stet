@@ -1,5 +1,9 @@
+import browser
 import fields
+import icons { Icon }
+import router
 import extra/data_table
+import widgets/toasts
 import ./game
 import ./heads { Habit }
 import ./reading { Answer }
@@ -16,7 +20,23 @@ pub view ReportScreen() {
     </hgroup>
     <Meters answers={game.answers} verdict={verdict}/>
   </div>
+  <div class="controls">
+    <button class="primary" on.click={game.new_tape()}>
+      <Icon name={icons.cassette_tape}/>"Tape a new song"
+    </button>
+    <button on.click={await copy_link()}>
+      <Icon name={icons.link}/>"Copy a link to this tape"
+    </button>
+  </div>
   <TakeLog answers={game.answers}/>
+}
+
+fn copy_link() {
+  if await Clipboard.write("{window.origin}{router.url}") {
+    toasts.show("Copied. A friend will get the same song and the same takes.", kind: :success)
+  } else {
+    toasts.show("This browser wouldn't copy it. Copy the page's address instead.", kind: :error)
+  }
 }
 
 // A row of lamps for each habit, like a tape deck's level meters.

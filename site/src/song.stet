@@ -1,7 +1,8 @@
 // A song is a tune with its chords, its one tempo and the words on its label.
 import ./tune { Tune }
 
-pub type SongNumber = Int where 1 <= it <= 99_999
+pub const song_count = 99_999
+pub type SongNumber = Int where 1 <= it <= song_count
 
 // In beats a minute.
 pub type Tempo = Int where 100 <= it <= 126

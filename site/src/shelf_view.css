@@ -1,0 +1,32 @@
+.shelf { display: grid; gap: 0.5rem; margin-top: 2rem; background: none }
+header { display: flex; justify-content: space-between; align-items: center }
+h2 { font: 700 1.3rem var(--font-heading) }
+p { color: #cfc6d8 }
+
+ul {
+  display: grid;
+  grid-template-columns: repeat(auto-fill, minmax(16rem, 1fr));
+  gap: 0.5rem;
+  margin: 0.4rem 0 0;
+  padding: 0;
+  list-style: none;
+}
+
+li { margin: 0 }
+
+/* Each link looks like the spine of a cassette's case. */
+a {
+  display: flex;
+  justify-content: space-between;
+  align-items: baseline;
+  padding: 0.55rem 0.8rem;
+  border-left: 1rem solid;
+  border-radius: 0.25rem;
+  color: var(--ink);
+  background: var(--rule);
+  text-decoration: none;
+}
+
+a:hover, a[aria-current] { background: var(--paper) }
+a span { color: #233a8c; font: italic 700 1.05rem var(--font-label) }
+a small { color: inherit }

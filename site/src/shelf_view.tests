@@ -1,0 +1,90 @@
+import json
+import test_tabs { BrowserTab, css, wait }
+import ./listening { FakeSpeaker, answer_takes, finish_tape, heading, open_game, wait_for_return }
+import ./heads { Head }
+import ./reading { Answer }
+import ./shelf { Shelf }
+import ./speaker { Speaker }
+import ./tape { Tape }
+
+with test_tabs, Speaker = FakeSpeaker {}
+
+fn after_one_miss() -> BrowserTab {
+  tab = open_game()
+  tab.click("Start taping")
+  answer_takes(tab, "b")
+  tab
+}
+
+test "an unfinished tape is picked up where it was left" {
+  after_one_miss().close()
+  tab = open_game(address: "/")
+  expect tab.address() == "/?tape=1" and tab.texts(css(".shelf small")) == ["0 of 1 so far"]
+  tab.click("Go on with take 2")
+  expect tab.is_visible("Take 2 of 10")
+}
+
+test "an address with no real tape in it gets one, which a reload keeps" {
+  tab = open_game(address: each("/", "/?tape=0", "/?tape=100000", "/?tape=abba"))
+  first = heading(tab)
+  expect first.starts_with("First, learn") and not tab.is_visible("Your shelf")
+  tab.reload()
+  expect heading(tab) == first
+}
+
+test "a take that was answered in another tab can't be answered again" {
+  slow = open_game()
+  slow.click("Start taping")
+  wait_for_return(slow)
+  _ = after_one_miss()
+  wait(1s)
+  expect heading(slow) == "Not quite. It skipped ahead 3 beats."
+}
+
+test "the shelf is cleared only once that's confirmed, and other tabs start over too" {
+  taping = after_one_miss()
+  taping.click("Next take")
+  tab = open_game()
+  tab.click("Clear the shelf")
+  tab.click("Cancel")
+  expect tab.is_visible("Your shelf")
+  tab.click("Clear the shelf")
+  tab.click("Erase them")
+  wait(1s)
+  expect not tab.is_visible("Your shelf") and taping.is_visible("Start taping")
+}
+
+test "changing the tape in the middle of a take silences it" {
+  after_one_miss().close()
+  tab = open_game(address: "/?tape=2")
+  tab.click("Start taping")
+  stops = Speaker.stop.calls.size
+  tab.click(css(".shelf a"))
+  expect heading(tab) == "First, learn “Velvet Parade”" and Speaker.stop.calls.size == stops + 1
+}
+
+test "a finished tape can be shared, left for a new one and opened again" {
+  set_time_limit(60s)
+  tab = open_game()
+  finish_tape(tab, "acaabbaacb")
+  tab.click("Copy a link to this tape")
+  expect tab.copied() is some(link) and link.starts_with("http") and link.ends_with("/?tape=1")
+  tab.click("Tape a new song")
+  expect tab.is_visible("Start taping") and tab.address() != "/?tape=1"
+  expect tab.texts(css(".shelf small")) == ["10 of 10"]
+  tab.click(css(".shelf a"))
+  expect heading(tab) == "The tune in your head keeps time"
+}
+
+test "finished tapes are read together" {
+  var saved = Shelf {}
+  for (number, pace, takes) in [(1, 80, 10), (2, 80, 10), (3, 130, 9), (4, 130, 9)] {
+    for i, cut in Tape(number).cuts[..takes] {
+      saved.record(number, "Tape {number}", i, Answer { cut, said: Head.paced(pace).answer(cut) })
+    }
+  }
+
+  tab = open_game()
+  tab.store(:local, "shelf", json.encode(saved))
+  expect tab.is_visible("Over 2 finished tapes, the tune in your head runs slow.")
+}
