@@ -1,4 +1,5 @@
 import widgets/dialog
+import widgets/shortcuts
 import widgets/toasts
 import ./boombox { Boombox }
 import ./deck
@@ -7,12 +8,17 @@ import ./learn_screen { LearnScreen }
 import ./report_screen { ReportScreen }
 import ./shelf_view { ShelfView }
 import ./speaker { Speaker, WebAudio }
-import ./take_screen { TakeScreen }
+import ./take_screen { TakeScreen, answer_keys }
 
 with Speaker = WebAudio {}
 
 view Page() {
-  <main class="light">
+  var keys = shortcuts.Listener()
+
+  <main
+    class="light"
+    on.keydown={if @keys.press(event, answer_keys) is some(outcome) { game.say(outcome) }}
+  >
     <header class="room">
       <hgroup>
         <h1>"Under the " <em>"Announcer's"</em> " Voice"</h1>

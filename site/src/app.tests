@@ -1,13 +1,13 @@
 import test_tabs { css, role, wait }
 import ./band
 import ./composer { compose }
-import ./listening { FakeSpeaker, open_game, start }
+import ./listening { FakeSpeaker, listen, open_game }
 
 test "the song plays to its end, with one note lit at a time"
     with test_tabs, Speaker = FakeSpeaker {} {
   tab = open_game()
-  start(tab, "Play the song")
-  wait(1s)
+  tab.click("Play the song")
+  listen(1s)
   expect tab.count(css(".sounding")) == 1
   expect Speaker.play.calls[0].args.samples == band.perform(compose(1))
   wait(20s)
@@ -16,6 +16,6 @@ test "the song plays to its end, with one note lit at a time"
 
 test "a browser with no sound says so" with test_tabs, Speaker = FakeSpeaker { works: false } {
   tab = open_game()
-  start(tab, "Play the song")
+  tab.click("Play the song")
   expect tab.has_text(role(:alert), "can't make sound")
 }

@@ -1,5 +1,5 @@
 // Helpers for page tests.
-import test_tabs { BrowserTab, becomes_true, css, open_tab, wait }
+import test_tabs { BrowserTab, css, open_tab, wait }
 import ./speaker { Speaker }
 
 // This speaker keeps time by the test's clock.
@@ -25,18 +25,18 @@ pub fn open_game(address: Str = "/?tape=1") -> BrowserTab {
 
 pub fn heading(tab: BrowserTab) -> Text { tab.texts(css(".inlay h2")).join(" ") }
 
-// Clicks a button that plays something.
-pub fn start(tab: BrowserTab, button: Str) {
-  tab.click(button)
-  release_clock()
+// A fake's clock can stand still until the end of a wait, so this lets time pass in short steps.
+pub fn listen(time: Duration) {
+  for _ in 0..time.ms() / 100 { wait(100ms) }
 }
 
-// A fake's clock stands still through the first wait after a click, so this gets that wait over.
-fn release_clock() { wait(1ms) }
-
 pub fn wait_for_return(tab: BrowserTab) {
-  release_clock()
-  expect becomes_true(20s, () => tab.is_enabled("Carried on"))
+  for _ in 0..20 {
+    if tab.is_enabled("Carried on") { return }
+    wait(1s)
+  }
+
+  expect tab.is_enabled("Carried on")
 }
 
 // Answers a take for each letter, which is b for back, c for carried on or a for ahead.

@@ -1,5 +1,5 @@
-import test_tabs { BrowserTab, css, wait }
-import ./listening { FakeSpeaker, open_game, start, wait_for_return }
+import test_tabs { BrowserTab, css }
+import ./listening { FakeSpeaker, listen, open_game, wait_for_return }
 import ./speaker { Speaker }
 
 with test_tabs, Speaker = FakeSpeaker {}
@@ -31,8 +31,8 @@ test "the picture shows where the song was due, and where it came back" {
 
 test "hearing what he covered replays the take, with only his part changed" {
   tab = miss_first_take()
-  start(tab, "Hear what he covered")
-  wait(4s)
+  tab.click("Hear what he covered")
+  listen(4s)
   expect tab.count(css(".lane:has(.cover) .playhead")) == 1 and tab.count(css(".bubble")) == 0
   (covered, uncovered) = (Speaker.play.calls[0].args.samples, Speaker.play.calls[1].args.samples)
   expect covered != uncovered and covered[9 * 17_454..] == uncovered[9 * 17_454..]

@@ -30,6 +30,7 @@
 .choices { display: grid; grid-template-columns: repeat(3, minmax(0, 1fr)); gap: 0.5rem }
 
 .choices button {
+  position: relative;
   flex-direction: column;
   gap: 0.15rem;
   height: auto;
@@ -45,6 +46,8 @@
 .choices button:disabled { opacity: 0.35 }
 .choices strong { display: flex; align-items: center; gap: 0.5rem; font-size: 1.2rem }
 .choices small { color: inherit; opacity: 0.85 }
+.key { position: absolute; top: 0.4rem; right: 0.5rem }
+.key :global(kbd) { color: inherit }
 .again { justify-self: center; margin-bottom: -0.5rem }
 
 @media (max-width: 44rem) {

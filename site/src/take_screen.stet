@@ -1,4 +1,5 @@
 import icons { Icon }
+import widgets/shortcuts { Command, KeyCaps }
 import ./cut { Outcome }
 import ./deck
 import ./game { Progress }
@@ -6,6 +7,12 @@ import ./reading { Answer, score }
 import ./reveal { Reveal }
 import ./roll { TakeRoll }
 import ./tape { takes_per_tape }
+
+pub const answer_keys: List<Command<Outcome>> = [
+  Command { id: Outcome.back, label: Outcome.back.label, keys: "1" },
+  Command { id: Outcome.faithful, label: Outcome.faithful.label, keys: "2" },
+  Command { id: Outcome.ahead, label: Outcome.ahead.label, keys: "3" },
+]
 
 pub view TakeScreen() {
   <div class="counter">
@@ -46,7 +53,7 @@ view Question() {
   <hgroup aria-live="polite"><h2>{title}</h2><p>{hint}</p></hgroup>
   <TakeRoll song={game.tape.song} cut={game.cut} beat={deck.beat}/>
   <div class="choices">
-    for outcome in Outcome.all { <Choice outcome={outcome}/> }
+    for command in answer_keys key command.id { <Choice command={command}/> }
   </div>
 
   is_under_way = game.progress is :lead_in | :talking
@@ -57,7 +64,8 @@ view Question() {
   </button>
 }
 
-view Choice(outcome: Outcome) {
+view Choice(command: Command<Outcome>) {
+  outcome = command.id
   icon = match outcome {
     :back => icons.rewind
     :faithful => icons.play
@@ -66,10 +74,12 @@ view Choice(outcome: Outcome) {
 
   <button
     aria-label={outcome.label}
+    aria-keyshortcuts={command.keys}
     disabled={game.progress != :returned}
     on.click={game.say(outcome)}
   >
     <strong><Icon name={icon}/>{outcome.label}</strong>
     <small>{meaning(outcome)}</small>
+    <span class="key wide-only"><KeyCaps keys={command.keys}/></span>
   </button>
 }

@@ -1,7 +1,7 @@
 import test_tabs { BrowserTab, becomes_true, css, wait }
 import ./band
 import ./composer { compose }
-import ./listening { FakeSpeaker, heading, open_game, start, wait_for_return }
+import ./listening { FakeSpeaker, heading, listen, open_game, wait_for_return }
 import ./speaker { Speaker }
 
 with test_tabs, Speaker = FakeSpeaker {}
@@ -9,18 +9,18 @@ with test_tabs, Speaker = FakeSpeaker {}
 // In this take the song leaves at beat 6, he talks for 3 beats, and it returns at beat 12.
 fn first_take() -> BrowserTab {
   tab = open_game()
-  start(tab, "Start taping")
+  tab.click("Start taping")
   tab
 }
 
 test "a take can't be answered until the music is back" {
   tab = first_take()
-  wait(3s)
+  listen(3s)
   expect heading(tab) == "Sing along in your head" and tab.is_disabled("Carried on")
-  wait(1800ms)
+  listen(1800ms)
   expect heading(tab) == "Oh no, it's him. Keep it going…" and tab.is_disabled("Carried on")
   expect tab.count(css(".on-air .bubble")) == 1
-  wait(500ms)
+  listen(500ms)
   expect heading(tab) == "It's back. At the right place?" and tab.count(css(".bubble")) == 0
   tab.click("Skipped ahead")
   expect heading(tab) == "Yes! It skipped ahead 3 beats."
@@ -36,19 +36,19 @@ test "the speaker plays the jump that the page reports" {
 
 test "nothing on the page keeps time while he talks, or shows where the song came back" {
   tab = first_take()
-  wait(3s)
+  listen(3s)
   expect tab.count(css(".playhead")) == 1 and tab.count(css(`.teeth[transform="rotate(0)"]`)) == 0
-  wait(1s)
+  listen(1s)
   expect tab.count(css(".playhead")) == 0 and tab.count(css(`.teeth[transform="rotate(0)"]`)) == 2
   expect tab.attribute(css(".cover"), "width") == "26" and tab.count(css(".note")) == 7
-  wait(2s)
+  listen(2s)
   expect tab.count(css(".playhead")) == 0 and tab.count(css(".sounding")) == 0
   expect tab.attribute(css(".cover"), "width") == "26" and tab.count(css(".note")) == 7
 }
 
 test "a stopped take has to be heard again, and he says something new" {
   tab = first_take()
-  wait(4s)
+  listen(4s)
   tab.click("Stop the tape")
   wait(10s)
   expect Speaker.stop.calls.size == 1
@@ -78,6 +78,20 @@ test "a take that ends in a hidden tab waits for its answer" {
   tab.hide()
   wait(1m)
   tab.show()
-  wait(1s)
+  listen(1s)
   expect tab.is_enabled("Carried on")
+}
+
+test "a number key answers, but not too early and not twice, and Enter goes on" {
+  tab = first_take()
+  tab.press("1")
+  listen(4s)
+  tab.press("2")
+  wait_for_return(tab)
+  tab.press("3")
+  tab.press("1")
+  expect tab.name_of(css(".marks")) == "1 right out of 1"
+  tab.press("enter")
+  tab.press("1")
+  expect tab.is_visible("Take 2 of 10") and tab.name_of(css(".marks")) == "1 right out of 1"
 }
