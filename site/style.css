@@ -4,6 +4,7 @@
 
 :root {
   color-scheme: light;
+  scrollbar-color: #5b5878 var(--night);
   --night: #191a2e;
   --paper: #f8f0dd;
   --paper-shade: #eee2c6;
@@ -53,6 +54,9 @@ main {
   gap: 0.9rem;
   padding: 2rem 1.75rem 1.5rem;
   border-radius: 0.6rem;
+  --background: var(--paper);
+  --card: var(--paper);
+  --border: var(--rule);
   outline: none;
   color: var(--ink);
   background:
@@ -67,6 +71,16 @@ main {
 
 .controls { display: flex; flex-wrap: wrap; gap: 0.6rem }
 .controls button { min-height: 2.75rem; padding-inline: 1.1rem; font-size: 1rem }
+.controls button:not(.primary) { color: var(--ink); background: var(--paper-shade) }
+.controls button:not(.primary):hover { background: var(--rule) }
+
+/* A control that appears under the pointer waits a moment, so a double click doesn't press it. */
+.arriving { animation: arrive 0.6s }
+
+@keyframes arrive {
+  from { opacity: 0; pointer-events: none }
+  to { pointer-events: none }
+}
 
 @media (max-width: 44rem) {
   main { padding-inline: 0.6rem }

@@ -23,7 +23,7 @@ view Page() {
       <hgroup>
         <h1>"Under the " <em>"Announcer's"</em> " Voice"</h1>
         <p>
-          "Keep the song running in your head while he talks over it. Then say whether it came back at the right place."
+          "Keep the song running in your head while the announcer talks over it. Then say whether it came back at the right place."
         </p>
       </hgroup>
       <Boombox song={game.tape.song}/>

@@ -32,11 +32,20 @@ fn start_source(samples: [F32]) -> Bool {
   buffer = context.create_buffer(1, samples.size, sample_rate)
   buffer.copy_to_channel(Float32Array(samples), 0)
   node = AudioBufferSourceNode(context, buffer: buffer)
-  node.connect(context.destination)
   @started_at = context.current_time + 0.1
+  node.connect(fade_out(context, @started_at + buffer.duration))
   node.start(@started_at)
   @source = node
   true
+}
+
+// A take may end in the middle of a note, which would click without this.
+fn fade_out(context: AudioContext, end: F64) -> GainNode {
+  volume = GainNode(context)
+  volume.gain.set_value_at_time(1, end - 0.05)
+  volume.gain.linear_ramp_to_value_at_time(0, end)
+  volume.connect(context.destination)
+  volume
 }
 
 fn seconds_since_start() -> F64 {

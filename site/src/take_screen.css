@@ -43,7 +43,14 @@
 }
 
 .choices button:enabled:hover { background: var(--music) }
-.choices button:disabled { opacity: 0.35 }
+
+.choices button:disabled {
+  color: var(--faded-ink);
+  background: var(--paper-shade);
+  box-shadow: 0 5px 0 var(--rule);
+  opacity: 1;
+}
+
 .choices strong { display: flex; align-items: center; gap: 0.5rem; font-size: 1.2rem }
 .choices small { color: inherit; opacity: 0.85 }
 .key { position: absolute; top: 0.4rem; right: 0.5rem }
@@ -52,5 +59,5 @@
 
 @media (max-width: 44rem) {
   .choices button { justify-content: start }
-  .choices strong { flex-direction: column; gap: 0.2rem; font-size: 0.88rem }
+  .choices strong { flex-direction: column; gap: 0.2rem; font-size: 0.82rem }
 }

@@ -77,7 +77,7 @@ fn Voice.next_sample(edit self, hiss_center: F64) -> F64 {
 
   // A station squashes its announcer to make him loud, which also keeps him from clipping.
   squashed = 6.0 * (first - 1.2 * second + third + 0.5 * hiss)
-  0.8 * squashed / (1.0 + squashed.abs())
+  0.65 * squashed / (1.0 + squashed.abs())
 }
 
 // A sawtooth with a short slope in place of its drop, which would otherwise sound metallic.
