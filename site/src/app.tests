@@ -19,3 +19,13 @@ test "a browser with no sound says so" with test_tabs, Speaker = FakeSpeaker { w
   tab.click("Play the song")
   expect tab.has_text(role(:alert), "can't make sound")
 }
+
+test "another song can be tried, and the first falls silent"
+    with test_tabs, Speaker = FakeSpeaker {} {
+  tab = open_game()
+  tab.click("Play the song")
+  tab.click("Try another song")
+  expect Speaker.stop.calls.size == 1
+  tab.click("Play the song")
+  expect Speaker.play.calls[1].args.samples != Speaker.play.calls[0].args.samples
+}

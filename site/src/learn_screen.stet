@@ -2,6 +2,7 @@ import icons { Icon }
 import ./deck
 import ./game
 import ./roll { SongRoll }
+import ./tape { takes_per_tape }
 import ./tune { beats_per_phrase, song_beats }
 
 pub view LearnScreen() {
@@ -35,7 +36,11 @@ pub view LearnScreen() {
         "Go on with take {game.answers.size + 1}"
       }
     </button>
+    <button on.click={game.new_tape()}><Icon name={icons.radio}/>"Try another song"</button>
   </div>
+  <p class="rules">
+    "You get {takes_per_tape} takes, and the announcer covers more of the song as they go on. When it returns, it may have slipped back, carried on or skipped ahead. You say which."
+  </p>
 }
 
 pub view SongButton(...button) {
