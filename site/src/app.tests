@@ -1,7 +1,7 @@
 import test_tabs { css, role, wait }
 import ./band
 import ./composer { compose }
-import ./listening { FakeSpeaker, listen, open_game }
+import ./listening { FakeSpeaker, answer_takes, heading, listen, open_game }
 
 test "the song plays to its end, with one note lit at a time"
     with test_tabs, Speaker = FakeSpeaker {} {
@@ -28,4 +28,44 @@ test "another song can be tried, and the first falls silent"
   expect Speaker.stop.calls.size == 1
   tab.click("Play the song")
   expect Speaker.play.calls[1].args.samples != Speaker.play.calls[0].args.samples
+}
+
+test "a phrase can be practiced by itself, and stopped" with test_tabs, Speaker = FakeSpeaker {} {
+  tab = open_game()
+  tab.click("Phrase 3")
+  expect Speaker.play.calls[0].args.samples == band.perform(compose(1))[16 * 17_454..24 * 17_454]
+  expect tab.attribute(css(".sounding"), "x") == "16"
+  tab.click("Stop the song")
+  expect Speaker.stop.calls.size == 1 and tab.count(css(".sounding")) == 0
+}
+
+test "the game goes on when nothing can be saved" with test_tabs, Speaker = FakeSpeaker {} {
+  tab = open_game()
+  tab.set_storage_full(true)
+  tab.click("Start taping")
+  answer_takes(tab, "ac")
+  expect tab.name_of(css(".marks")) == "2 right out of 2"
+}
+
+test "a damaged shelf is ignored" with test_tabs, Speaker = FakeSpeaker {} {
+  tab = open_game()
+  tab.store(:local, "shelf", `{"tapes": {"1": {"title": 5}}}`)
+  tab.reload()
+  expect heading(tab) == "First, learn “Velvet Parade”"
+}
+
+test "clicking at random breaks nothing" with test_tabs, Speaker = FakeSpeaker {} {
+  set_time_limit(120s)
+  open_game().run_random_steps(30)
+}
+
+// This runs in Chromium, with the real speaker.
+test "the page fits a small phone, and starts a take" with test_tabs {
+  set_time_limit(120s)
+  tab = open_game()
+  tab.resize(340, 700)
+  expect not tab.overflows_horizontally(css("html"))
+  tab.click("Start taping")
+  expect tab.is_visible("Take 1 of 10") and not tab.is_visible(css(".alert.danger"))
+  expect not tab.overflows_horizontally(css("html"))
 }

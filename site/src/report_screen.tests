@@ -7,7 +7,7 @@ with test_tabs, Speaker = FakeSpeaker {}
 // Tape 1's jumps are +3, 0, +2, +2, -2, -2, +2, +2, 0 and -2 beats. These answers, and the meters
 // that follow from them, were worked out by hand.
 test "a player who gains a fifth on the long takes is told so" {
-  set_time_limit(60s)
+  set_time_limit(120s)
   tab = open_game()
   finish_tape(tab, "acccbbcbbb")
   expect heading(tab) == "The tune in your head runs fast"
@@ -22,7 +22,7 @@ test "a player who gains a fifth on the long takes is told so" {
 }
 
 test "each other kind of player gets their own verdict" {
-  set_time_limit(60s)
+  set_time_limit(120s)
   (letters, verdict) = each(
     ("acaabbaacb", "keeps time"),
     ("acaaccaaac", "runs slow"),

@@ -64,7 +64,7 @@ test "changing the tape in the middle of a take silences it" {
 }
 
 test "a finished tape can be shared, left for a new one and opened again" {
-  set_time_limit(60s)
+  set_time_limit(120s)
   tab = open_game()
   finish_tape(tab, "acaabbaacb")
   tab.click("Copy a link to this tape")

@@ -20,7 +20,13 @@ test "gaps grow, and four of them end on a phrase" (number: SongNumber) {
   expect cuts.count(cut => cut.gap.returns is 8 | 16 | 24) == 4
 }
 
-test "every tape can be dealt, and each answer is right about a third of the time" {
+// Whether a gap suits a rung depends only on the rhythm, and there are 6 hooks and 3 bridges.
+test "a tape can be dealt for every rhythm" {
+  rhythms = List.filled_by(150, i => Tape(i + 1).song.tune.notes.map(note => note.start))
+  expect Set.of(rhythms).size == 18
+}
+
+test "each answer is right about a third of the time" {
   var outcomes = List<Outcome>()
   for number in 1..=150 { outcomes.extend(Tape(number).cuts.map(cut => cut.outcome())) }
   for outcome in Outcome.all {
