@@ -74,14 +74,6 @@ main {
 .controls button:not(.primary) { color: var(--ink); background: var(--paper-shade) }
 .controls button:not(.primary):hover { background: var(--rule) }
 
-/* A control that appears under the pointer waits a moment, so a double click doesn't press it. */
-.arriving { animation: arrive 0.6s }
-
-@keyframes arrive {
-  from { opacity: 0; pointer-events: none }
-  to { pointer-events: none }
-}
-
 @media (max-width: 44rem) {
   main { padding-inline: 0.6rem }
   .room { grid-template-columns: 1fr; text-align: center }

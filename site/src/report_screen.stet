@@ -20,7 +20,7 @@ pub view ReportScreen() {
     </hgroup>
     <Meters answers={game.answers} verdict={verdict}/>
   </div>
-  <div class="controls arriving">
+  <div class="controls">
     <button class="primary" on.click={game.new_tape()}>
       <Icon name={icons.cassette_tape}/>"Tape a new song"
     </button>

@@ -24,7 +24,7 @@ pub view Reveal(answer: Answer) {
     take_beat={game.take_beat}
     song_beat={game.song_beat}
   />
-  <div class="controls arriving">
+  <div class="controls">
     <button class="primary" autofocus on.click={game.go_on()}>
       if game.is_finished { "See how your head runs" } else { "Next take" }
       <Icon name={icons.arrow_right}/>

@@ -38,3 +38,13 @@ test "hearing what he covered replays the take, with only his part changed" {
   expect covered != uncovered and covered[9 * 17_454..] == uncovered[9 * 17_454..]
   expect tab.name_of(css(".marks")) == "0 right out of 1"
 }
+
+test "a double click on an answer doesn't press the button that takes its place" {
+  set_time_limit(120s)
+  tab = open_game()
+  tab.click("Start taping")
+  wait_for_return(tab)
+  tab.point_at("Slipped back", 60.0, 50.0)
+  tab.double_click("Slipped back")
+  expect tab.is_visible("Take 1 of 10") and tab.bounding_box("Next take").width > 60.0
+}

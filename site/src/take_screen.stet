@@ -58,10 +58,7 @@ view Question() {
 
   is_under_way = game.progress is :lead_in | :talking
 
-  <button
-    class="ghost again arriving"
-    on.click={if is_under_way { deck.eject() } else { game.play_take() }}
-  >
+  <button class="ghost again" on.click={if is_under_way { deck.eject() } else { game.play_take() }}>
     <Icon name={if is_under_way { icons.square } else { icons.rotate_ccw }}/>
     if is_under_way { "Stop the tape" } else { "Start this take again" }
   </button>
