@@ -44,7 +44,11 @@ pub type Babble { pub readonly syllables: List<Syllable> }
   claim every i in 2..@syllables.size { are_uneven(@syllables[i].length, @syllables[i - 2].length) }
 
 // Whether one length is at least a fifth longer than the other.
-fn are_uneven(a: Length, b: Length) -> Bool { 5 * max(a, b) >= 6 * min(a, b) }
+fn are_uneven(a: Length, b: Length) -> Bool {
+  claim result == (5 * (a - b) >= b or 5 * (b - a) >= a)
+
+  5 * max(a, b) >= 6 * min(a, b)
+}
 
 // A longer babble from the same seed begins in the same way, so nothing in it hints at its end.
 pub fn Babble.new(seed: Int, milliseconds: Int) -> Babble {

@@ -50,3 +50,9 @@ test "short takes count toward the score, but not toward the verdict" {
   answers = List.filled(8, short)
   expect score(answers) == 8 and verdict(answers) is none and fit(:steady, answers).matches == 0
 }
+
+test "one slip is no habit, but two are" {
+  caught = Answer { cut: Gap { leaves: 4, returns: 16 }.cut(:back, 2), said: :back }
+  expect verdict(List.filled(7, caught) + faithful_takes(1, 0)) == :steady
+  expect verdict(List.filled(6, caught) + faithful_takes(2, 0)) == :fast
+}

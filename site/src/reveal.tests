@@ -1,5 +1,5 @@
 import test_tabs { BrowserTab, css }
-import ./listening { FakeSpeaker, listen, open_game, wait_for_return }
+import ./listening { FakeSpeaker, answer_takes, heading, listen, open_game, wait_for_return }
 import ./speaker { Speaker }
 
 with test_tabs, Speaker = FakeSpeaker {}
@@ -27,6 +27,17 @@ test "the picture shows where the song was due, and where it came back" {
   in_song = css(".lane:has(.due) .returned .note:first-child")
   expect tab.attribute(on_tape, "x") == "9" and tab.attribute(in_song, "x") == "12"
   expect tab.attribute(on_tape, "y") == "9" and tab.attribute(in_song, "y") == "9"
+}
+
+// In the last take the song is due at beat 28, and returns at beat 26.
+test "the picture makes room for a take that runs past the end of the song" {
+  set_time_limit(120s)
+  tab = open_game()
+  tab.click("Start taping")
+  answer_takes(tab, "acaabbaacb")
+  expect heading(tab) == "Yes! It slipped back 2 beats."
+  expect tab.attribute(css(".lane:has(.cover)"), "viewBox") == "0 0 34 25"
+  expect tab.attribute(css(".due-label"), "style") is some(style) and style.contains("82.35")
 }
 
 test "hearing what he covered replays the take, with only his part changed" {

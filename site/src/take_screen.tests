@@ -95,3 +95,12 @@ test "a number key answers, but not too early and not twice, and Enter goes on" 
   tab.press("1")
   expect tab.is_visible("Take 2 of 10") and tab.name_of(css(".marks")) == "1 right out of 1"
 }
+
+test "his words pile up as he says them" {
+  tab = first_take()
+  listen(3700ms)
+  early = tab.texts(css(".bubble p"))[0]
+  listen(1100ms)
+  late = tab.texts(css(".bubble p"))[0]
+  expect late.starts_with(early) and 0 < early.size < late.size
+}
