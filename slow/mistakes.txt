@@ -32,3 +32,43 @@ $ stet test site/src/reveal.tests --only "makes room"
 - (deck.beat - F64(@cut.gap.leaves)) * F64(@beat_size)
 + deck.beat * F64(@beat_size)
 $ stet test site/src/take_screen.tests --only "pile up"
+
+* cover: the song is mixed into the talk as it's recorded
+@ recording.stet
+-   @splice(cut, voice.speak(babble, cut.talk * @beat_size))
++   spoken = voice.speak(babble, cut.talk * @beat_size)
++   start = cut.gap.leaves * @beat_size
++   @splice(cut, List.filled_by(spoken.size, i => spoken[i] + 0.3 * @samples[start + i]))
+$ stet prove record_take
+$ stet test site/src/take_screen.tests --only "no stretch"
+
+* cover: the game mixes the song into a recorded take
+@ game.stet
+-   deck.play(:interrupted, @master.record_take(@cut, new_babble()), @beat_size)
++   var samples = @master.record_take(@cut, new_babble())
++   for i in @cut.gap.leaves * @beat_size..@cut.due() * @beat_size {
++     samples[i] += 0.3 * @master.samples[i]
++   }
++   deck.play(:interrupted, samples, @beat_size)
+$ stet prove
+$ stet test site/src/take_screen.tests --only "no stretch"
+
+* cover: the deck changes a take on its way to the speaker
+@ deck.stet
+- not Speaker.play(samples)
++ not Speaker.play(samples.reversed())
+$ stet prove
+
+* uncovered: the song under him is the stretch before the return
+@ recording.stet
+-   start = cut.gap.leaves * @beat_size
++   start = max(0, cut.gap.returns - cut.talk) * @beat_size
+$ stet prove record_uncovered
+$ stet test site/src/reveal.tests --only "would have played on"
+
+* uncovered: the song under him plays slow
+@ recording.stet
+- 0.85 * @samples[start + i] + 0.15 * spoken[i]
++ 0.85 * @samples[start + i - i / 100] + 0.15 * spoken[i]
+$ stet prove record_uncovered
+$ stet test site/src/reveal.tests --only "would have played on"

@@ -5,12 +5,26 @@ import ./boombox { Boombox }
 import ./deck
 import ./game
 import ./learn_screen { LearnScreen }
+import ./recording { Master }
 import ./report_screen { ReportScreen }
 import ./shelf_view { ShelfView }
 import ./speaker { Speaker, WebAudio }
 import ./take_screen { TakeScreen, answer_keys }
 
 with Speaker = WebAudio {}
+
+// The deck is handed a take just as it was recorded, with nothing mixed in afterward.
+claim before deck.play(track, samples, _) {
+  match track {
+    :interrupted => any Master.record_take returned recorded { identical(recorded, samples) }
+    :uncovered => any Master.record_uncovered returned recorded { identical(recorded, samples) }
+    else => true
+  }
+}
+
+// Nothing can play along under the announcer, since only the deck plays the speaker, and
+// package.stet lets only the speaker make a sound.
+claim never uses Speaker.play except [deck.play]
 
 view Page() {
   var keys = shortcuts.Listener()

@@ -14,6 +14,8 @@ pub live is_playing = play.running
 pub action play(chosen: Track, samples: List<F32>, beat_size: Size) {
   restart if running
 
+  claim before Speaker.play(heard) { identical(heard, samples) }
+
   @has_no_sound = not Speaker.play(samples)
   if @has_no_sound { return }
   @track = chosen

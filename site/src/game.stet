@@ -12,7 +12,6 @@ import ./signal { samples_per_millisecond }
 import ./song { SongNumber, song_count }
 import ./tape { Tape, takes_per_tape }
 import ./tune { beats_per_phrase }
-import ./voice
 
 pub type Screen = learning | taping | report
 
@@ -83,17 +82,17 @@ pub fn play_phrase(phrase: Int) {
 }
 
 pub fn play_take() {
-  deck.play(:interrupted, @master.record_take(@cut, new_talk()), @beat_size)
+  deck.play(:interrupted, @master.record_take(@cut, new_babble()), @beat_size)
 }
 
 pub fn play_uncovered() {
-  deck.play(:uncovered, @master.record_uncovered(@cut, new_talk()), @beat_size)
+  deck.play(:uncovered, @master.record_uncovered(@cut, new_babble()), @beat_size)
 }
 
-fn new_talk() -> List<F32> {
+fn new_babble() -> Babble {
   size = @cut.talk * @beat_size
   @babble = Babble(Random.below(1_000_000_000), size.ceil_div(samples_per_millisecond))
-  voice.speak(@babble, size)
+  @babble
 }
 
 // Goes on to the first take that has no answer, or else to the report.

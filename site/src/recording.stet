@@ -1,26 +1,53 @@
 // Splices the song and the announcer into the samples that the player hears.
+import ./babble { Babble }
 import ./cut { Cut, return_beats }
 import ./tune { song_beats }
+import ./voice
 
 // A song that has been played once, at its one tempo. Every take is copied from it.
 pub data Master { samples: List<F32>, beat_size: Size } where samples.size == song_beats * beat_size
 
-pub fn Master.record_take(self, cut: Cut, talk: [F32]) -> List<F32> {
-  require talk.size == cut.talk * @beat_size
-  spec talk_start = cut.gap.leaves * @beat_size
-  spec talk_end = cut.due() * @beat_size
-  claim result.size == talk_end + return_beats * @beat_size
-
-  // Until the announcer, the take is the song.
-  claim every i in 0..talk_start { identical(result[i], @samples[i]) }
+// This takes the announcer's words and not his sound, so no caller can mix the song into him.
+pub fn Master.record_take(self, cut: Cut, babble: Babble) -> List<F32> {
+  spec talk = voice.speak(babble, cut.talk * @beat_size)
+  claim @surrounds_talk(cut, result)
 
   // While he talks, there's nothing of the song at all.
-  claim every i in 0..talk.size { identical(result[talk_start + i], talk[i]) }
+  claim every i in 0..talk.size { identical(result[cut.gap.leaves * @beat_size + i], talk[i]) }
 
-  // After him, it's the song at the same speed, moved by a whole number of beats.
-  claim every i in talk_end..result.size {
-    identical(result[i], @samples[i + cut.jump() * @beat_size])
+  @splice(cut, voice.speak(babble, cut.talk * @beat_size))
+}
+
+// The same take, but with the song playing on under a quiet announcer, so any jump can be heard.
+pub fn Master.record_uncovered(self, cut: Cut, babble: Babble) -> List<F32> {
+  require cut.due() <= song_beats
+  spec talk = voice.speak(babble, cut.talk * @beat_size)
+  spec talk_start = cut.gap.leaves * @beat_size
+  claim @surrounds_talk(cut, result)
+
+  // Under him, each sample of the song is just where it would be if he had never cut in.
+  claim every i in 0..talk.size {
+    identical(result[talk_start + i], 0.85 * @samples[talk_start + i] + 0.15 * talk[i])
   }
+
+  start = cut.gap.leaves * @beat_size
+  spoken = voice.speak(babble, cut.talk * @beat_size)
+  @splice(cut, List.filled_by(spoken.size, i => 0.85 * @samples[start + i] + 0.15 * spoken[i]))
+}
+
+// Until the announcer, a take is the song. After him, it's the song at the same speed, moved by a
+// whole number of beats.
+spec fn Master.surrounds_talk(self, cut: Cut, heard: [F32]) -> Bool {
+  talk_end = cut.due() * @beat_size
+  heard.size == talk_end + return_beats * @beat_size
+    and every i in 0..cut.gap.leaves * @beat_size { identical(heard[i], @samples[i]) }
+    and every i in talk_end..heard.size {
+      identical(heard[i], @samples[i + cut.jump() * @beat_size])
+    }
+}
+
+fn Master.splice(self, cut: Cut, talk: [F32]) -> List<F32> {
+  require talk.size == cut.talk * @beat_size
 
   var samples = List<F32>()
   samples.extend(@samples[..cut.gap.leaves * @beat_size])
@@ -29,10 +56,4 @@ pub fn Master.record_take(self, cut: Cut, talk: [F32]) -> List<F32> {
     @samples[cut.gap.returns * @beat_size..(cut.gap.returns + return_beats) * @beat_size]
   )
   samples
-}
-
-// The same take, but with the song playing on under a quiet announcer, so any jump can be heard.
-pub fn Master.record_uncovered(self, cut: Cut, talk: [F32]) -> List<F32> {
-  start = cut.gap.leaves * @beat_size
-  @record_take(cut, List.filled_by(talk.size, i => 0.85 * @samples[start + i] + 0.15 * talk[i]))
 }

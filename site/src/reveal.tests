@@ -1,4 +1,6 @@
 import test_tabs { BrowserTab, css }
+import ./band
+import ./composer { compose }
 import ./listening { FakeSpeaker, answer_takes, heading, listen, open_game, wait_for_return }
 import ./speaker { Speaker }
 
@@ -48,6 +50,15 @@ test "hearing what he covered replays the take, with only his part changed" {
   (covered, uncovered) = (Speaker.play.calls[0].args.samples, Speaker.play.calls[1].args.samples)
   expect covered != uncovered and covered[9 * 17_454..] == uncovered[9 * 17_454..]
   expect tab.name_of(css(".marks")) == "0 right out of 1"
+}
+
+test "what he covered is the song as it would have played on, over a quiet announcer" {
+  miss_first_take().click("Hear what he covered")
+  (song, beat) = (band.perform(compose(1)), 17_454)
+  heard = Speaker.play.calls[1].args.samples
+  expect heard[..6 * beat] == song[..6 * beat]
+  rest = List.filled_by(3 * beat, i => (heard[6 * beat + i] - 0.85 * song[6 * beat + i]).abs())
+  expect rest.all(sample => sample < 0.1) and rest.any(sample => sample > 0.05)
 }
 
 test "a double click on an answer doesn't press the button that takes its place" {

@@ -1,3 +1,4 @@
+import math
 import test_tabs { BrowserTab, becomes_true, css, wait }
 import ./band
 import ./composer { compose }
@@ -32,6 +33,21 @@ test "the speaker plays the jump that the page reports" {
   heard = Speaker.play.calls[0].args.samples
   expect heard[..6 * beat] == song[..6 * beat]
   expect heard[9 * beat..] == song[12 * beat..18 * beat]
+}
+
+// How much of the music there is in a sound: 1 if it's there in full, and near 0 if it isn't.
+fn share_of(music: [F32], sound: [F32]) -> F64 {
+  (a, b) = (music.map(sample => F64(sample)), sound.map(sample => F64(sample)))
+  math.dot(a, b) / math.dot(a, a)
+}
+
+test "no stretch of the song can be heard while he talks" {
+  _ = first_take()
+  (song, beat) = (band.perform(compose(1)), 17_454)
+  talk = Speaker.play.calls[0].args.samples[6 * beat..9 * beat]
+  for from in 0..=29 {
+    expect share_of(song[from * beat..(from + 3) * beat], talk).abs() < 0.05
+  }
 }
 
 test "nothing on the page keeps time while he talks, or shows where the song came back" {
