@@ -72,3 +72,34 @@ $ stet test site/src/reveal.tests --only "would have played on"
 + 0.85 * @samples[start + i - i / 100] + 0.15 * spoken[i]
 $ stet prove record_uncovered
 $ stet test site/src/reveal.tests --only "would have played on"
+
+* speaker: the buffer has another sample rate
+@ speaker.stet
+- create_buffer(1, samples.size, sample_rate)
++ create_buffer(1, samples.size, sample_rate + 12_100)
+$ stet build && SITE=site/tmp/site site/test/speaker.mjs
+
+* speaker: the sound starts later than the picture
+@ speaker.stet
+- node.start(@started_at)
++ node.start(@started_at + 0.05)
+$ stet build && SITE=site/tmp/site site/test/speaker.mjs
+
+* speaker: the last sound plays on under the next
+@ speaker.stet
+-   wake(context)
+-   stop_source()
++   wake(context)
+$ stet build && SITE=site/tmp/site site/test/speaker.mjs
+
+* speaker: a stopped tape plays on
+@ speaker.stet
+- fn stop(self) { stop_source() }
++ fn stop(self) {}
+$ stet build && SITE=site/tmp/site site/test/speaker.mjs
+
+* speaker: the fade takes the last notes with it
+@ speaker.stet
+- set_value_at_time(1, end - 0.05)
++ set_value_at_time(1, end - 2.0)
+$ stet build && SITE=site/tmp/site site/test/speaker.mjs
