@@ -103,3 +103,12 @@ $ stet build && SITE=site/tmp/site site/test/speaker.mjs
 - set_value_at_time(1, end - 0.05)
 + set_value_at_time(1, end - 2.0)
 $ stet build && SITE=site/tmp/site site/test/speaker.mjs
+
+* babble: he loops three lengths, which the rule on neighbors allows
+@ babble.stet
+-     length = Length.of((pace * (rng.normal() * 0.5).exp()).to_int_clamped()) else continue
++     length: Length = [120, 180, 260][babble.syllables.size % 3]
+@ babble.stet
+-  or babble.would_loop_with(length) { continue }
++  { continue }
+$ stet prove site/src/babble.stet

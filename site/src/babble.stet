@@ -42,6 +42,24 @@ pub type Babble { pub readonly syllables: List<Syllable> }
   // The babble never ticks evenly, and never swings long, short, long, short.
   claim every i in 1..@syllables.size { are_uneven(@syllables[i].length, @syllables[i - 1].length) }
   claim every i in 2..@syllables.size { are_uneven(@syllables[i].length, @syllables[i - 2].length) }
+  // Nor does it loop: no run of syllables, however long, is followed by one in the same rhythm.
+  claim every end in 0..=@syllables.size {
+    every run in 1..=end / 2 { not keep_rhythm(@syllables, end - run, end, run) }
+  }
+
+// Whether each syllable in a stretch is about as long as the one that came `lag` before it.
+fn keep_rhythm(syllables: [Syllable], from: Size, to: Size, lag: Size) -> Bool {
+  require lag <= from <= to <= syllables.size
+  claim result == every i in from..to {
+    not are_uneven(syllables[i].length, syllables[i - lag].length)
+  }
+
+  for i in from..to {
+    if are_uneven(syllables[i].length, syllables[i - lag].length) { return false }
+  }
+
+  true
+}
 
 // Whether one length is at least a fifth longer than the other.
 fn are_uneven(a: Length, b: Length) -> Bool {
@@ -60,8 +78,8 @@ pub fn Babble.new(seed: Int, milliseconds: Int) -> Babble {
     // He rushes and drawls by turns, so counting his syllables makes a poor clock.
     if rng.chance(0.07) { pace = pick_pace(edit rng) }
     length = Length.of((pace * (rng.normal() * 0.5).exp()).to_int_clamped()) else continue
-    if not babble.stays_uneven_with(length) { continue }
-    babble.syllables.push(invent_syllable(edit rng, length))
+    if not babble.stays_uneven_with(length) or babble.would_loop_with(length) { continue }
+    babble.say(invent_syllable(edit rng, length))
     spoken += length
   }
 
@@ -73,6 +91,24 @@ fn pick_pace(edit rng: Rng) -> F64 { 95.0 * 3.4.pow(rng.float()) }
 
 fn Babble.stays_uneven_with(self, length: Length) -> Bool {
   @syllables[max(0, @syllables.size - 2)..].all(recent => are_uneven(length, recent.length))
+}
+
+// Whether a syllable of this length would end a run in the rhythm of the run just before it.
+fn Babble.would_loop_with(self, length: Length) -> Bool {
+  next = @syllables.size
+  for run in 1..=(next + 1) / 2 {
+    if are_uneven(length, @syllables[next - run].length) { continue }
+    if keep_rhythm(@syllables, next + 1 - run, next, run) { return true }
+  }
+
+  false
+}
+
+fn Babble.say(edit self, syllable: Syllable) {
+  proved require @stays_uneven_with(syllable.length) and not @would_loop_with(syllable.length)
+  claim identical(@syllables, old @syllables + [syllable])
+
+  @syllables.push(syllable)
 }
 
 fn invent_syllable(edit rng: Rng, length: Length) -> Syllable {

@@ -3,6 +3,20 @@ import math { tau }
 expect are_uneven(100, 120) and are_uneven(120, 100)
 expect not are_uneven(100, 119) and not are_uneven(100, 100)
 
+fn babble_of(lengths: [Length]) -> Babble {
+  var rng = random.new(0)
+  Babble { syllables: lengths.map(length => invent_syllable(edit rng, length)) }
+}
+
+test "a syllable is refused if it would close a loop, even a rough or a long one" {
+  expect babble_of([100, 200, 400, 100, 200]).would_loop_with(400)
+  expect babble_of([650, 100, 200, 400, 110, 190]).would_loop_with(470)
+  expect not babble_of([100, 200, 400, 100, 200]).would_loop_with(480)
+  expect not babble_of([100, 200, 400, 100, 250]).would_loop_with(400)
+  expect babble_of([100, 200, 400, 150, 300, 100, 200, 400, 150]).would_loop_with(300)
+  expect not babble_of([]).would_loop_with(100)
+}
+
 // How closely the syllables keep to a pulse: 1 if they all start on it, and near 0 if they ignore
 // it.
 fn pulse_strength(lengths: [Int], period: Int) -> F64 {
