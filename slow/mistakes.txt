@@ -112,3 +112,48 @@ $ stet build && SITE=site/tmp/site site/test/speaker.mjs
 -  or babble.would_loop_with(length) { continue }
 +  { continue }
 $ stet prove site/src/babble.stet
+
+* pulse: his pitch is high and low by turns, every 500 ms
+@ babble.stet
+-     babble.say(invent_syllable(edit rng, length))
++     pitch = if spoken / 500 % 2 == 0 { 190.0 } else { 100.0 }
++     babble.say(Syllable { ..invent_syllable(edit rng, length), pitch })
+$ stet test site/src/babble.tests --only "pulse of its own"
+$ stet test site/src/voice.tests --only "no one talk"
+
+* pulse: each babble is loud and soft by turns, at a rate of its own
+@ babble.stet
+-     babble.say(invent_syllable(edit rng, length))
++     loudness = if spoken / (300 + seed.floor_mod(41) * 17) % 2 == 0 { 1.0 } else { 0.65 }
++     babble.say(Syllable { ..invent_syllable(edit rng, length), loudness })
+$ stet test site/src/babble.tests --only "pulse of its own"
+
+* pulse: in one babble of five, a syllable starts on every beat of its own
+@ babble.stet
+-     length = Length.of((pace * (rng.normal() * 0.5).exp()).to_int_clamped()) else continue
++     beat = 450 + seed.floor_mod(200)
++     drawn = (pace * (rng.normal() * 0.5).exp()).to_int_clamped()
++     left = beat - spoken % beat
++     is_snapped = seed % 5 == 0 and drawn > left - 70 and rng.chance(0.95)
++     length = Length.of(if is_snapped { left } else { drawn }) else continue
+$ stet test site/src/babble.tests --only "for a minute"
+
+* pulse: every third syllable ends a word
+@ babble.stet
+-     babble.say(invent_syllable(edit rng, length))
++     ends_word = babble.syllables.size % 3 == 2
++     babble.say(Syllable { ..invent_syllable(edit rng, length), ends_word })
+$ stet test site/src/babble.tests --only "no meter"
+
+* pulse: the voice swells twice a second
+@ voice.stet
+- voice.next_sample(syllable.consonant.hiss) * signal
++ voice.next_sample(syllable.consonant.hiss) * (0.75 + 0.25 * (12.6 * seconds(at)).sin()) * signal
+$ stet test site/src/voice.tests --only "no one talk"
+
+* pulse: the voice's pitch wavers twice a second
+@ voice.stet
+-       samples[at] =
++       voice.pose.pitch += 0.015 * (12.6 * seconds(at)).sin()
++       samples[at] =
+$ stet test site/src/voice.tests --only "no one talk"

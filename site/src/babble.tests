@@ -1,4 +1,5 @@
 import math { tau }
+import ./pulses { greatest, mean, strengths, swings }
 
 expect are_uneven(100, 120) and are_uneven(120, 100)
 expect not are_uneven(100, 119) and not are_uneven(100, 100)
@@ -38,6 +39,52 @@ test "the syllables keep to no pulse, from half a beat to a bar at any tempo" {
   babbles = List.filled_by(100, seed => Babble(seed, 10_000).syllables.map(it => Int(it.length)))
   for period in 230..=2400 by 10 {
     expect babbles.sum(lengths => pulse_strength(lengths, period)) / 100.0 < 0.17
+  }
+}
+
+// Syllables could keep a beat by when they start, or by how any of them stand out from the rest.
+type Cue = start | length | pitch | loudness | word_end | vowel | consonant
+
+fn accents(syllables: [Syllable], cue: Cue) -> List<F64> {
+  match cue {
+    :start => List.filled(syllables.size, 1.0)
+    :length => swings(syllables.map(it => F64(it.length)))
+    :pitch => swings(syllables.map(it => it.pitch))
+    :loudness => swings(syllables.map(it => it.loudness))
+    :word_end => swings(syllables.map(it => if it.ends_word { 1.0 } else { 0.0 }))
+    :vowel => swings(syllables.map(it => it.vowel.first))
+    :consonant => swings(syllables.map(it => it.consonant.locus))
+  }
+}
+
+// One babble's own strongest pulse, from ten a second to one in a slow bar.
+fn own_pulse(babble: Babble, cue: Cue) -> F64 {
+  lengths = babble.syllables.map(it => F64(it.length) / 1000.0)
+  starts = List.filled_by(lengths.size, i => lengths[..i].sum())
+  greatest(strengths(starts, accents(babble.syllables, cue), 0.4, 10.0))
+}
+
+// The best of so many rates scores about 6 by chance alone, and seldom over 12. A cue that kept
+// time would score 20 to 50.
+test "in a take's time, no babble has a pulse of its own" {
+  cue = each(Cue.all)
+  scores = List.filled_by(300, seed => own_pulse(Babble(seed, 10_000), cue))
+  expect mean(scores) < 6.5 and greatest(scores) < 15.0
+}
+
+// A real pulse's score grows with the time, and chance's hardly does, so this finds faint ones.
+test "nor does one emerge when he talks for a minute" {
+  cue = each(Cue.all)
+  scores = List.filled_by(40, seed => own_pulse(Babble(seed, 60_000), cue))
+  expect mean(scores) < 9.0 and greatest(scores) < 18.0
+}
+
+test "he has no meter, such as a stress on every third syllable" {
+  cue = each(Cue.all)
+  for seed in 0..40 {
+    syllables = Babble(seed, 60_000).syllables
+    places = List.filled_by(syllables.size, i => F64(i))
+    expect greatest(strengths(places, accents(syllables, cue), 1.0 / 8.0, 1.0 / 2.0)) < 18.0
   }
 }
 
