@@ -157,3 +157,27 @@ $ stet test site/src/voice.tests --only "no one talk"
 +       voice.pose.pitch += 0.015 * (12.6 * seconds(at)).sin()
 +       samples[at] =
 $ stet test site/src/voice.tests --only "no one talk"
+
+* link: one tape in thousands gets another take
+@ tape.stet
+- random.stream(number, 1)
++ random.stream(number % 99_990, 1)
+$ stet test site/src/tape.tests --only "99,999"
+
+* link: a chord changes in songs that tape 1 isn't like
+@ composer.stet
+- [0, 3, 1, 4, 3, 5, 4, 0]
++ [0, 3, 1, 4, 3, 1, 4, 0]
+$ stet test site/src/tape.tests --only "always been"
+
+* link: the page opens another tape than its address names
+@ game.stet
+- pub live tape = Tape(@number)
++ pub live tape = Tape(1 + (@number - 1) % 65_536)
+$ stet test site/src/take_screen.tests --only "a link plays"
+
+* cover: he runs out of words in a long take
+@ game.stet
+- size.ceil_div(samples_per_millisecond))
++ min(10_000, size.ceil_div(samples_per_millisecond)))
+$ stet test site/src/take_screen.tests --only "a link plays"

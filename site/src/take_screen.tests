@@ -2,7 +2,7 @@ import math
 import test_tabs { BrowserTab, becomes_true, css, wait }
 import ./band
 import ./composer { compose }
-import ./listening { FakeSpeaker, heading, listen, open_game, wait_for_return }
+import ./listening { FakeSpeaker, answer_takes, heading, listen, open_game, wait_for_return }
 import ./speaker { Speaker }
 
 with test_tabs, Speaker = FakeSpeaker {}
@@ -33,6 +33,38 @@ test "the speaker plays the jump that the page reports" {
   heard = Speaker.play.calls[0].args.samples
   expect heard[..6 * beat] == song[..6 * beat]
   expect heard[9 * beat..] == song[12 * beat..18 * beat]
+}
+
+// This is also where the page's JavaScript is seen to deal the tape that the native tests do.
+test "a link plays its own tape's ten takes, each with the jump that's reported" {
+  set_time_limit(120s)
+  tab = open_game(address: "/?tape=99999")
+  tab.click("Start taping")
+  (song, beat) = (band.perform(compose(99_999)), 16_134)
+  takes: List<(Int, Int, Int, Str)> = [
+    (6, 5, 11, "Yes! It carried on."),
+    (12, 5, 20, "Not quite. It skipped ahead 3 beats."),
+    (14, 10, 24, "Yes! It carried on."),
+    (10, 14, 21, "Not quite. It slipped back 3 beats."),
+    (13, 11, 24, "Yes! It carried on."),
+    (6, 11, 19, "Not quite. It skipped ahead 2 beats."),
+    (10, 11, 24, "Not quite. It skipped ahead 3 beats."),
+    (5, 13, 20, "Not quite. It skipped ahead 2 beats."),
+    (6, 20, 24, "Not quite. It slipped back 2 beats."),
+    (4, 24, 26, "Not quite. It slipped back 2 beats."),
+  ]
+  for i, (leaves, talk, returns, report) in takes {
+    answer_takes(tab, "c")
+    expect heading(tab) == report
+    heard = Speaker.play.calls[i].args.samples
+    expect heard[..leaves * beat] == song[..leaves * beat]
+    expect heard[(leaves + talk) * beat..] == song[returns * beat..(returns + 6) * beat]
+
+    // He talks to the very end, so there's no silence to count in.
+    for half_second in heard[leaves * beat..(leaves + talk) * beat].reversed().chunks(16_000) {
+      expect half_second.size < 16_000 or half_second.any(sample => sample.abs() > 0.2)
+    }
+  }
 }
 
 // How much of the music there is in a sound: 1 if it's there in full, and near 0 if it isn't.

@@ -1,3 +1,7 @@
+import codec
+import sha256
+import ./song
+
 // This searches the tune by itself, and shares nothing with the proved check.
 test "the notes heard on return are found once in the song" (number: SongNumber) {
   tape = Tape(number)
@@ -33,3 +37,67 @@ test "each answer is right about a third of the time" {
     expect 440 <= outcomes.count(other => other == outcome) <= 560
   }
 }
+
+fn describe_label(song: Song) -> Text {
+  "{song.title}, {song.band}, {song.tempo} bpm, {song.key.tonic} {song.key.mode.name}"
+}
+
+// Each take is the beat where the song leaves, the beats of talk, and the beat where it returns.
+fn describe_takes(tape: Tape) -> Text {
+  tape.cuts.map(cut => "{cut.gap.leaves}+{cut.talk}>{cut.gap.returns}").join(" ")
+}
+
+fn fingerprint(first: SongNumber, last: SongNumber) -> Text {
+  var text = ""
+  for number in first..=last {
+    tape = Tape(number)
+    notes = tape.song.tune.notes.map(note => "{note.start}-{note.end}:{note.pitch}").join(" ")
+    chords = tape.song.chords.map(chord => "{chord}").join(" ")
+    text.add("{describe_label(tape.song)}; {chords}; {notes}; {describe_takes(tape)}\n")
+  }
+
+  codec.hex(sha256.sha256(text)[..8])
+}
+
+// Shared links and the answers on people's shelves rely on a number giving the same tape forever.
+// So if either of these tests fails, don't update it, but undo the change or give the new tapes new
+// numbers. The cause may be a new version of Stet, whose `random` draws in another way.
+test "some tapes are what they have always been" {
+  (number, label, takes) = each(
+    (
+      1,
+      "Velvet Parade, The Polite Buses, 110 bpm, 66 minor",
+      "6+3>12 4+7>11 5+9>16 5+10>17 13+13>24 13+15>26 10+12>24 5+15>22 5+19>24 5+23>26",
+    ),
+    (
+      2,
+      "Satellite Parade, The Polite Tourists, 105 bpm, 67 major",
+      "14+8>19 6+6>12 14+10>24 9+13>19 4+15>16 9+13>22 8+13>24 10+18>25 6+20>24 4+22>26",
+    ),
+    (
+      99_999,
+      "Paper Weather, The Instant Tourists, 119 bpm, 68 minor",
+      "6+5>11 12+5>20 14+10>24 10+14>21 13+11>24 6+11>19 10+11>24 5+13>20 6+20>24 4+24>26",
+    ),
+  )
+  expect describe_label(Tape(number).song) == label and describe_takes(Tape(number)) == takes
+}
+
+test "every one of the 99,999 tapes can be dealt, and is what it has always been" {
+  set_time_limit(120s)
+  (first, expected) = each(
+    (0, "f310fee77bb02642"),
+    (10_000, "a6fa87813b56bde7"),
+    (20_000, "c9a83492f6c3cf63"),
+    (30_000, "ed7dda419be80c4b"),
+    (40_000, "08f55ba490fe64df"),
+    (50_000, "e11136683df11c04"),
+    (60_000, "340374268efe5d0f"),
+    (70_000, "5ed55f15365ee10b"),
+    (80_000, "e34e2502a33e325a"),
+    (90_000, "56e04b4ab293966a"),
+  )
+  expect fingerprint(max(1, first), first + 9999) == expected
+}
+
+expect song.song_count == 99_999
