@@ -181,3 +181,15 @@ $ stet test site/src/take_screen.tests --only "a link plays"
 - size.ceil_div(samples_per_millisecond))
 + min(10_000, size.ceil_div(samples_per_millisecond)))
 $ stet test site/src/take_screen.tests --only "a link plays"
+
+* report: a steady player is told that they're hard to pin down
+@ reading.stet
+- fit(:steady, answers).matches >= 2 * long_takes
++ fit(:steady, answers).matches >= 2 * long_takes and long_takes < 30
+$ stet prove verdict
+
+* tape: a third take is too short for the report
+@ tape.stet
+- Rung { length: 10, ends_on_phrase: true }
++ Rung { length: 9, ends_on_phrase: true }
+$ stet prove site/src/tape.stet

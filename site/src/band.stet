@@ -20,11 +20,18 @@ table Drum | thump: F64 | hertz: F64 | rattle: F64 | ring_seconds: F64 {
   hat      | 0.0        | 0.0        | 0.04        | 0.015
 }
 
-pub fn samples_per_beat(tempo: Tempo) -> Size { samples_per_tick(tempo) * ticks_per_beat }
+pub fn samples_per_beat(tempo: Tempo) -> Size {
+  // A minute holds the tempo's beats, each to within two samples.
+  claim result * tempo <= 60 * sample_rate < (result + 2) * tempo
+
+  samples_per_tick(tempo) * ticks_per_beat
+}
 
 fn samples_per_tick(tempo: Tempo) -> Size { sample_rate * 60 / (tempo * ticks_per_beat) }
 
 pub fn perform(song: Song) -> List<F32> {
+  claim result.size == song_beats * samples_per_beat(song.tempo)
+
   tick = samples_per_tick(song.tempo)
   beat_size = samples_per_beat(song.tempo)
   var samples = signal.silence(song_beats * beat_size)

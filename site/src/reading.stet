@@ -10,7 +10,16 @@ const fewest_takes = 8
 pub data Answer { cut: Cut, said: Outcome }
 pub Answer is Json
 
-pub fn Answer.is_right(self) -> Bool { @said == @cut.outcome() }
+pub fn Answer.is_right(self) -> Bool {
+  spec missing = @cut.gap.returns - @cut.gap.leaves
+  claim result == match @said {
+    :back => missing < @cut.talk
+    :faithful => missing == @cut.talk
+    :ahead => missing > @cut.talk
+  }
+
+  @said == @cut.outcome()
+}
 
 // A head needs more than a phrase to drift in.
 pub fn Answer.is_long(self) -> Bool { @cut.gap.length() > beats_per_phrase }
@@ -34,6 +43,13 @@ pub fn verdict(answers: [Answer]) -> Habit? {
   // A player who was always right is never told that their head drifts.
   claim if answers.all(answer => answer.is_right()) { result is none or result == :steady }
 
+  // After a whole tape they're told that it keeps time, and one slip doesn't change that.
+  claim if answers.count(answer => answer.is_long()) >= 8 and slips(answers) <= 1 {
+    result == :steady
+  }
+
+  proof steady_head_misses_only_slips(answers)
+  prove fit(:steady, answers).matches == count_matches(:paced(100), answers)
   long_takes = answers.count(answer => answer.is_long())
   if long_takes < fewest_takes { return none }
   for habit in [Habit.fast, Habit.slow, Habit.phrase] {
@@ -43,6 +59,17 @@ pub fn verdict(answers: [Answer]) -> Habit? {
   }
 
   if 3 * fit(:steady, answers).matches >= 2 * long_takes { :steady } else { none }
+}
+
+spec fn slips(answers: [Answer]) -> Int {
+  answers.count(answer => answer.is_long() and not answer.is_right())
+}
+
+proof fn steady_head_misses_only_slips(answers: [Answer]) {
+  claim count_matches(:paced(100), answers) + slips(answers)
+    == answers.count(answer => answer.is_long())
+
+  if answers.size > 0 { steady_head_misses_only_slips(answers[..answers.size - 1]) }
 }
 
 // One slip is no habit, so a habit has to beat keeping time by two answers, and the others by one.

@@ -10,6 +10,8 @@ pub fn describe_jump(cut: Cut) -> Text {
 
 // Where an answer puts the player's head, against a song that had played on under the talk.
 pub fn head_place(answer: Answer) -> Str {
+  claim (result == "in step with the song") == answer.is_right()
+
   match (answer.cut.outcome(), answer.said) {
     (:back, :back) | (:faithful, :faithful) | (:ahead, :ahead) => "in step with the song"
     (_, :faithful) if answer.cut.gap.ends_on_phrase() => "at the start of a phrase"
