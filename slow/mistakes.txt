@@ -193,3 +193,9 @@ $ stet prove verdict
 - Rung { length: 10, ends_on_phrase: true }
 + Rung { length: 9, ends_on_phrase: true }
 $ stet prove site/src/tape.stet
+
+* band: the notes between beats drag more and more as the song goes on
+@ band.stet
+- samples[note.start * tick..note.end * tick]
++ samples[note.start * tick + note.start % 2 * note.start * 40..note.end * tick]
+$ stet test site/src/band.tests --only "every tempo"

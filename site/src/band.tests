@@ -1,4 +1,5 @@
 import ./composer { compose }
+import ./tune { Tune }
 
 // How much of this pitch there is in the samples.
 fn presence(samples: [F32], pitch: Int) -> F64 {
@@ -32,5 +33,32 @@ test "the song never clips, and is silent wherever it may be cut" {
     if song.tune.note_on(beat) is none { continue }
     at = beat * samples_per_beat(song.tempo)
     expect samples[at - 1].abs() < 0.001 and samples[at].abs() < 0.001
+  }
+}
+
+// This looks at no more than 30 milliseconds.
+fn peak(samples: [F32]) -> F64 { signal.level(samples, 0) }
+
+// Taking the backing away leaves the melody alone, whose every note can then be found exactly.
+test "at every tempo, each note fills just its own time, from the first bar to the last" {
+  tempo = each(100..=126)
+  song = Song { ..compose(tempo), tempo }
+  no_tune = Tune.from_notes([]) else panic("no notes repeat")
+  (whole, backing) = (perform(song), perform(Song { ..song, tune: no_tune }))
+  melody = List.filled_by(whole.size, i => whole[i] - backing[i])
+  eighth = 32_000 * 30 / tempo
+  expect whole.size == 64 * eighth
+  for note in song.tune.notes {
+    sound = melody[note.start * eighth..note.end * eighth]
+    expect peak(sound[..1]) == 0.0 and peak(sound[..160]) > 0.2
+    expect peak(sound[sound.size - 320..]) > 0.01 and peak(sound[sound.size - 4..]) < 0.002
+    expect [-12, -1, 0, 1, 12].max_by(step => presence(sound[..3000], note.pitch + step)) == 0
+  }
+
+  // The backing strikes afresh on every beat, and has died away by the next.
+  for beat in backing.chunks(2 * eighth) {
+    expect peak(beat[..1]) == 0.0
+      and peak(beat[..320]) > 0.1
+      and peak(beat[beat.size - 4..]) < 0.002
   }
 }
