@@ -199,3 +199,22 @@ $ stet prove site/src/tape.stet
 - samples[note.start * tick..note.end * tick]
 + samples[note.start * tick + note.start % 2 * note.start * 40..note.end * tick]
 $ stet test site/src/band.tests --only "every tempo"
+
+* count: the tuner's needle twitches on every beat
+@ boombox.stet
+- station={song.number % 40}
++ station={song.number % 40 + deck.beat.to_int_clamped() % 2}
+$ stet build && SITE=site/tmp/site site/test/speaker.mjs
+
+* count: the cones thump on every beat
+@ deck.stet
+- @level = signal.level(samples, at)
++ @level = signal.level(samples, at) * (1.0 - @beat.floor_mod(1.0))
+$ stet build && SITE=site/tmp/site site/test/speaker.mjs
+
+* count: the lamp blinks twice a second
+@ boombox.css
+- .on-air .lamp-words { fill: white }
++ .on-air .lamp-words { fill: white; animation: blink 0.5s infinite }
++ @keyframes blink { to { opacity: 0 } }
+$ stet build && SITE=site/tmp/site site/test/speaker.mjs

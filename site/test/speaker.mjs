@@ -17,7 +17,15 @@ const notes = [
   [48, 80], [51, 78], [52, 76], [54, 73], [55, 71], [56, 69], [58, 68], [60, 66],
 ];
 
-function replaceSoundCard() {
+function preparePage() {
+  // He says the same on every run, so that a failure can be repeated.
+  let seed = 1;
+  crypto.getRandomValues = (numbers) => {
+    const bytes = new Uint8Array(numbers.buffer, numbers.byteOffset, numbers.byteLength);
+    bytes.forEach((_, i) => (bytes[i] = seed = (seed * 48_271) % 2_147_483_647));
+    return numbers;
+  };
+
   window.AudioContext = class extends OfflineAudioContext {
     constructor() {
       super(1, 40 * 48_000, 48_000);
@@ -49,6 +57,14 @@ async function playSession() {
   const frame = () => new Promise(requestAnimationFrame);
   const button = (label) =>
     [...document.querySelectorAll("button")].find((it) => it.textContent.includes(label));
+
+  // All that's drawn, apart from his words and the loudspeakers' cones, which move with his voice.
+  function stillPart() {
+    const body = document.body.cloneNode(true);
+    for (const part of body.querySelectorAll(".bubble p, g.moving")) part.remove();
+    return body.innerHTML;
+  }
+
   const pictures = [];
   let tenths = 0;
   async function pressAndListen(label, seconds) {
@@ -64,6 +80,9 @@ async function playSession() {
         playhead: document.querySelector(".playhead")?.getAttribute("x1"),
         isOnAir: document.querySelector(".on-air") !== null,
         canAnswer: button("Carried on")?.disabled === false,
+        still: stillPart(),
+        cones: [...document.querySelectorAll("g.moving")].map((it) => it.getAttribute("transform")),
+        animations: document.getAnimations().filter((it) => !(it instanceof CSSTransition)).length,
       });
     }
   }
@@ -79,7 +98,7 @@ async function playSession() {
   return { pictures, sound: reader.result.split(",")[1] };
 }
 
-const session = await runInPage("/?tape=1", replaceSoundCard, playSession);
+const session = await runInPage("/?tape=1", preparePage, playSession);
 const sound = new Float32Array(Uint8Array.from(Buffer.from(session.sound, "base64")).buffer);
 
 const peak = (samples) => samples.reduce((most, sample) => Math.max(most, Math.abs(sample)), 0);
@@ -138,6 +157,16 @@ assert(take.pictures.length > 90, "the take was watched");
 for (const { beat, isOnAir, canAnswer } of take.pictures) {
   assert.equal(isOnAir, 6 <= beat && beat < 9, `he's on air just while he talks, at beat ${beat}`);
   assert.equal(canAnswer, beat >= 9, `answers open just as the music returns, at beat ${beat}`);
+}
+
+const onAir = take.pictures.filter((picture) => picture.isOnAir);
+assert.equal(new Set(onAir.map(({ still }) => still)).size, 1, "nothing moves while he talks");
+for (const { beat, cones, animations } of onAir) {
+  const voice = 1 + 0.16 * peak(take.beats(beat, beat + 0.055));
+  const sizes = cones.map((cone) => Number(cone.match(/^scale\((.*)\)$/)[1]));
+  const following = sizes.filter((size) => Math.abs(size - voice) < 0.005);
+  assert.equal(following.length, 2, "both cones move with his voice alone");
+  assert.equal(animations, 0, "no style animates while he talks");
 }
 
 assert(areAlike(heardBetween(30, 31).beats(0, 1), song.beats(0, 1)), "a take starts again");
