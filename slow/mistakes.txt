@@ -218,3 +218,24 @@ $ stet build && SITE=site/tmp/site site/test/speaker.mjs
 + .on-air .lamp-words { fill: white; animation: blink 0.5s infinite }
 + @keyframes blink { to { opacity: 0 } }
 $ stet build && SITE=site/tmp/site site/test/speaker.mjs
+
+* shelf: a new tape wipes a long shelf
+@ game.stet
+- pub fn new_tape() { router.push("?tape={random_number()}") }
++ pub fn new_tape() {
++   if @shelved.tapes.size > 50 { @saved.set(Shelf {}) }
++   router.push("?tape={random_number()}")
++ }
+$ stet prove
+
+* shelf: a long shelf is cleared even if the player says no
+@ shelf_view.stet
+- if is_sure { game.clear_shelf() }
++ if is_sure or game.shelved.tapes.size > 50 { game.clear_shelf() }
+$ stet prove
+
+* shelf: a finished tape is picked up again
+@ shelf.stet
+- .is_finished() { none } else { number }
++ .answers.is_empty() { none } else { number }
+$ stet test site/src/shelf.tests

@@ -69,9 +69,10 @@ def is_caught(mistake, folder):
             return False
         (folder / name).write_text(code.replace(old[:-1], new[:-1]))
 
-    # Code that doesn't compile would fail every check, and so show nothing about them.
+    # Code that doesn't compile would fail every check, and so show nothing about them. But it's the
+    # compiler that checks a `claim never uses`, and it calls a breach other-route.
     compiled = run("stet check", folder)
-    if compiled.returncode != 0:
+    if compiled.returncode != 0 and "error: other-route" not in compiled.stdout:
         print(f"  STALE   it doesn't compile\n{compiled.stdout}")
         return False
 
@@ -84,7 +85,7 @@ def is_caught(mistake, folder):
         is_missed |= ran.returncode == 0
         print(f"  {'MISSED' if ran.returncode == 0 else 'caught'}  {check}")
         for line in ran.stdout.splitlines():
-            if re.match(r"site/src/\S+:\d+: |\s*AssertionError", line):
+            if re.match(r"site/src/\S+:\d+: (?!warning|this test is slow)|\s*AssertionError", line):
                 print(f"            {line.strip()[:170]}")
     return not is_missed
 

@@ -26,6 +26,10 @@ claim before deck.play(track, samples, _) {
 // package.stet lets only the speaker make a sound.
 claim never uses Speaker.play except [deck.play]
 
+// The shelf changes only when a take is answered, or when the player has agreed to clear it.
+claim before game.clear_shelf() { dialog.confirm returned true }
+claim never uses Storage.set except [game.say, game.clear_shelf]
+
 view Page() {
   var keys = shortcuts.Listener()
 

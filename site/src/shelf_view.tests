@@ -41,6 +41,20 @@ test "a take that was answered in another tab can't be answered again" {
   expect heading(slow) == "Not quite. It skipped ahead 3 beats."
 }
 
+test "tabs that answer at the same moment keep each tape's first answer" {
+  tabs = [open_game(), open_game(address: "/?tape=2"), open_game()]
+  for tab in tabs { tab.click("Start taping") }
+  for tab in tabs { wait_for_return(tab) }
+  tabs[0].press("3")
+  tabs[1].press("2")
+  tabs[2].press("1")
+  wait(1s)
+  for tab in tabs {
+    tab.reload()
+    expect tab.texts(css(".shelf small")) == ["1 of 1 so far", "0 of 1 so far"]
+  }
+}
+
 test "the shelf is cleared only once that's confirmed, and other tabs start over too" {
   taping = after_one_miss()
   taping.click("Next take")
