@@ -56,3 +56,11 @@ test "one slip is no habit, but two are" {
   expect verdict(List.filled(7, caught) + faithful_takes(1, 0)) == :steady
   expect verdict(List.filled(6, caught) + faithful_takes(2, 0)) == :fast
 }
+
+test "a player whom two habits explain equally well isn't told that their head keeps time" {
+  caught = Answer { cut: Gap { leaves: 4, returns: 22 }.cut(:back, 2), said: :back }
+  missed = Answer { cut: Gap { leaves: 4, returns: 16 }.cut(:ahead, 2), said: :faithful }
+  answers = List.filled(6, caught) + List.filled(2, missed)
+  expect [Habit.steady, Habit.fast, Habit.phrase].map(it => fit(it, answers).matches) == [6, 8, 8]
+  expect verdict(answers) is none
+}
