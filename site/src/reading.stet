@@ -48,6 +48,11 @@ pub fn verdict(answers: [Answer]) -> Habit? {
     result == :steady
   }
 
+  // The verdict never goes against the meters beside it by more than one slip.
+  claim if result is some(habit) {
+    every other: Habit { fit(other, answers).matches <= fit(habit, answers).matches + 1 }
+  }
+
   proof steady_head_misses_only_slips(answers)
   prove fit(:steady, answers).matches == count_matches(:paced(100), answers)
   long_takes = answers.count(answer => answer.is_long())
