@@ -38,7 +38,8 @@ fn count_matches(head: Head, answers: [Answer]) -> Int {
   answers.count(answer => answer.is_long() and head.answer(answer.cut) == answer.said)
 }
 
-// Returns none if there are too few answers, or if no habit accounts for two thirds of them.
+// Returns none if there are too few answers, if no habit accounts for two thirds of them, or if two
+// habits account for them equally well.
 pub fn verdict(answers: [Answer]) -> Habit? {
   // A player who was always right is never told that their head drifts.
   claim if answers.all(answer => answer.is_right()) { result is none or result == :steady }
@@ -50,7 +51,9 @@ pub fn verdict(answers: [Answer]) -> Habit? {
 
   // The verdict never goes against the meters beside it by more than one slip.
   claim if result is some(habit) {
-    every other: Habit { fit(other, answers).matches <= fit(habit, answers).matches + 1 }
+    every other: Habit {
+      fit(other, answers).matches <= fit(habit, answers).matches + 1
+    }
   }
 
   proof steady_head_misses_only_slips(answers)
@@ -63,6 +66,8 @@ pub fn verdict(answers: [Answer]) -> Habit? {
     }
   }
 
+  // Two habits may beat keeping time, though neither stands out from the other.
+  if Habit.all.any(habit => beats_keeping_time(habit, answers)) { return none }
   if 3 * fit(:steady, answers).matches >= 2 * long_takes { :steady } else { none }
 }
 
@@ -77,9 +82,13 @@ proof fn steady_head_misses_only_slips(answers: [Answer]) {
   if answers.size > 0 { steady_head_misses_only_slips(answers[..answers.size - 1]) }
 }
 
-// One slip is no habit, so a habit has to beat keeping time by two answers, and the others by one.
+// One slip is no habit, so it takes two answers.
+fn beats_keeping_time(habit: Habit, answers: [Answer]) -> Bool {
+  fit(habit, answers).matches >= count_matches(:paced(100), answers) + 2
+}
+
 fn stands_out(habit: Habit, answers: [Answer]) -> Bool {
   matches = fit(habit, answers).matches
-  matches >= count_matches(:paced(100), answers) + 2
+  beats_keeping_time(habit, answers)
     and Habit.all.all(other => other == habit or fit(other, answers).matches < matches)
 }
