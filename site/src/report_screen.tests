@@ -33,3 +33,12 @@ test "each other kind of player gets their own verdict" {
   finish_tape(tab, letters)
   expect heading(tab) == "The tune in your head {verdict}"
 }
+
+// This head is at beat 8, 8, 8, 8, 24, 24, 16, 16, 24 and 24 when the song returns.
+test "a player whose head starts the phrase again is told that it jumps" {
+  set_time_limit(120s)
+  tab = open_game()
+  finish_tape(tab, "aaaacaaaca")
+  expect heading(tab) == "The tune in your head jumps to the start of a phrase"
+  expect tab.texts(css(".chosen .matches")) == ["8 of 8"]
+}
