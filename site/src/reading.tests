@@ -21,6 +21,48 @@ test "one tape usually finds a head's habit, and never gives it another fault" {
   expect verdicts.all(it => it == habit or it == :steady or it is none)
 }
 
+// The verdicts from twenty shelves of five tapes, for a player who has got to the beat `place` when
+// the song returns. Such a player shares no code with the imaginary heads.
+fn shelf_verdicts(place: fn(Cut) -> F64) -> List<Habit?> {
+  var answers = List<Answer>()
+  for number in 1..=100 {
+    for cut in Tape(number).cuts {
+      surprise = F64(cut.gap.returns) - place(cut)
+      said: Outcome = if surprise.abs() < 1.0 {
+        :faithful
+      } else if surprise > 0.0 {
+        :ahead
+      } else {
+        :back
+      }
+
+      answers.push(Answer { cut, said })
+    }
+  }
+
+  answers.chunks(50).map(shelf => verdict(shelf))
+}
+
+// This head goes back to the start of its phrase if it's fewer than `turn` beats in, and otherwise
+// on to the next. So at 1 it always goes on, and at 8 it always goes back.
+test "a head that jumps to the start of a phrase is found out, whichever way it jumps" {
+  turn = each(1..=8)
+  verdicts = shelf_verdicts(cut => {
+    due = cut.gap.leaves + cut.talk
+    F64(due - due % 8 + (if due % 8 < turn { 0 } else { 8 }))
+  })
+
+  expect verdicts.count(it => it == :phrase) == 20
+}
+
+test "so is one that's a tenth or more too fast or too slow, at any pace" {
+  percent = each(10..=50)
+  (sign, habit) = each((1, Habit.fast), (-1, Habit.slow))
+  verdicts =
+    shelf_verdicts(cut => F64(cut.gap.leaves) + F64(cut.talk * (100 + sign * percent)) / 100.0)
+  expect verdicts.count(it => it == habit) == 20
+}
+
 test "guessing seldom gets a verdict" {
   var rng = random.new(1)
   expect verdicts_for(_ => Outcome.all[rng.below(3)]).count(it => it is none) >= 85
