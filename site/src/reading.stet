@@ -39,7 +39,7 @@ fn count_matches(head: Head, answers: [Answer]) -> Int {
 }
 
 // Returns none if there are too few answers, if no habit accounts for two thirds of them, or if two
-// habits account for them equally well.
+// habits are too close to tell apart.
 pub fn verdict(answers: [Answer]) -> Habit? {
   // A player who was always right is never told that their head drifts.
   claim if answers.all(answer => answer.is_right()) { result is none or result == :steady }
@@ -88,7 +88,11 @@ fn beats_keeping_time(habit: Habit, answers: [Answer]) -> Bool {
 }
 
 fn stands_out(habit: Habit, answers: [Answer]) -> Bool {
-  matches = fit(habit, answers).matches
+  Fit { head, matches } = fit(habit, answers)
+
+  // A head that only ever jumps one way is much like a slow or a fast one, so it has to lead by
+  // more.
+  lead = if head is :phrase_restarter | :phrase_skipper { 2 } else { 1 }
   beats_keeping_time(habit, answers)
-    and Habit.all.all(other => other == habit or fit(other, answers).matches < matches)
+    and Habit.all.all(other => other == habit or fit(other, answers).matches + lead <= matches)
 }

@@ -47,6 +47,6 @@ pub fn describe_head(head: Head) -> Text {
     :paced(100) => "Keeps time"
     :paced(pace) if pace > 100 => "Runs {pace - 100}% fast"
     :paced(pace) => "Runs {100 - pace}% slow"
-    :phrase_jumper => "Jumps to a phrase"
+    :phrase_jumper | :phrase_restarter | :phrase_skipper => "Jumps to a phrase"
   }
 }
