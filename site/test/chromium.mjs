@@ -10,9 +10,24 @@ const types = { ".html": "text/html", ".js": "text/javascript", ".css": "text/cs
 
 // Runs `prepare` in the page before its own code and `play` once it has loaded, and returns what
 // `play` does. Both are sent as text, so they can't use the script's other names.
-export async function runInPage(address, prepare, play) {
+export const runInPage = (address, prepare, play) =>
+  withProfile((visit) => visit(address, prepare, play));
+
+// Gives `use` a function like runInPage, whose visits share what the browser has on its disk.
+export async function withProfile(use) {
   const server = await serve(process.env.SITE);
   const profile = await mkdtemp(join(tmpdir(), "chromium-"));
+  const origin = `http://127.0.0.1:${server.address().port}`;
+  try {
+    return await use((address, prepare, play) => visit(profile, origin + address, prepare, play));
+  } finally {
+    server.close();
+    await rm(profile, { recursive: true, force: true, maxRetries: 10 });
+  }
+}
+
+// A visit ends as a crash would, with all of the browser's processes killed.
+async function visit(profile, url, prepare, play) {
   const browser = launch(profile);
   const ended = once(browser, "close");
   const deadline = setTimeout(() => browser.kill("SIGKILL"), 120_000);
@@ -23,7 +38,6 @@ export async function runInPage(address, prepare, play) {
     const tell = (method, params) => send(method, params, sessionId);
     await tell("Page.enable");
     await tell("Page.addScriptToEvaluateOnNewDocument", { source: `(${prepare})()` });
-    const url = `http://127.0.0.1:${server.address().port}${address}`;
     await Promise.all([next("Page.loadEventFired"), tell("Page.navigate", { url })]);
     const { result, exceptionDetails } = await tell("Runtime.evaluate", {
       expression: `(${play})()`,
@@ -33,11 +47,10 @@ export async function runInPage(address, prepare, play) {
     if (exceptionDetails) throw new Error(result.description);
     return result.value;
   } finally {
-    browser.kill();
+    const isRunning = browser.exitCode === null && browser.signalCode === null;
+    if (isRunning) process.kill(-browser.pid, "SIGKILL");
     await ended;
     clearTimeout(deadline);
-    server.close();
-    await rm(profile, { recursive: true, force: true, maxRetries: 10 });
   }
 }
 
@@ -58,6 +71,7 @@ function launch(profile) {
   if (process.env.STET_NO_BROWSER_SANDBOX === "1") flags.push("--no-sandbox");
   const program = process.env.CHROME_PATH ?? process.env.CHROME ?? "chromium";
   return spawn(program, [...flags, `--user-data-dir=${profile}`], {
+    detached: true,
     env: { ...process.env, TMPDIR: profile },
     stdio: ["ignore", "ignore", "ignore", "pipe", "pipe"],
   });
