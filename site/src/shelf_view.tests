@@ -102,3 +102,11 @@ test "finished tapes are read together" {
   tab.store(:local, "shelf", json.encode(saved))
   expect tab.is_visible("Over 2 finished tapes, the tune in your head runs slow.")
 }
+
+test "whatever the game saves is in the one area that outlasts a crash" {
+  tab = after_one_miss()
+  tab.visit("/?tape=2")
+  tab.click("Start taping")
+  answer_takes(tab, "c")
+  expect tab.stored_keys(each(:local, :session)) == [] and tab.stored_keys(:unsent).size > 0
+}
