@@ -49,7 +49,7 @@ test "the game goes on when nothing can be saved" with test_tabs, Speaker = Fake
 
 test "a damaged shelf is ignored" with test_tabs, Speaker = FakeSpeaker {} {
   tab = open_game()
-  tab.store(:local, "shelf", `{"tapes": {"1": {"title": 5}}}`)
+  tab.store(each(:local, :unsent), "shelf", `{"tapes": {"1": {"title": 5}}}`)
   tab.reload()
   expect heading(tab) == "First, learn “Velvet Parade”"
 }

@@ -18,7 +18,10 @@ pub type Screen = learning | taping | report
 // How far the take has got. It's `stopped` if the deck was stopped or is playing something else.
 pub type Progress = stopped | lead_in | talking | returned
 
-live saved = storage.slot("shelf", Shelf {})
+// Only the :unsent area outlasts a crash. A shelf that an earlier version kept in :local stands in
+// until the first save there.
+live earlier_saved = storage.slot("shelf", Shelf {})
+live saved = storage.slot("shelf", @earlier_saved.value, area: :unsent)
 pub live shelved = @saved.value
 
 // The address says which tape is in the deck. If it doesn't, the game picks one.
@@ -118,6 +121,7 @@ pub fn new_tape() { router.push("?tape={random_number()}") }
 
 pub fn clear_shelf() {
   stop_taping()
+  @earlier_saved.set(Shelf {})
   @saved.set(Shelf {})
 }
 

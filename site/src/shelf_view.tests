@@ -99,7 +99,7 @@ test "finished tapes are read together" {
   }
 
   tab = open_game()
-  tab.store(:local, "shelf", json.encode(saved))
+  tab.store(:unsent, "shelf", json.encode(saved))
   expect tab.is_visible("Over 2 finished tapes, the tune in your head runs slow.")
 }
 
@@ -109,4 +109,19 @@ test "whatever the game saves is in the one area that outlasts a crash" {
   tab.click("Start taping")
   answer_takes(tab, "c")
   expect tab.stored_keys(each(:local, :session)) == [] and tab.stored_keys(:unsent).size > 0
+}
+
+test "a shelf from an earlier version is kept and added to, and clearing erases it too" {
+  tab = open_game()
+  answer = `{"cut":{"gap":{"leaves":6,"returns":12},"talk":3},"said":"back"}`
+  tab.store(:local, "shelf", `{"tapes":[[1,{"title":"Velvet Parade","answers":[` + answer + `]}]]}`)
+  tab.visit("/")
+  tab.click("Go on with take 2")
+  answer_takes(tab, "c")
+  tab.reload()
+  expect tab.texts(css(".shelf small")) == ["1 of 2 so far"]
+  tab.click("Clear the shelf")
+  tab.click("Erase them")
+  tab.reload()
+  expect not tab.is_visible("Your shelf") and tab.stored(:local, "shelf") == `{"tapes":[]}`
 }
