@@ -1,0 +1,56 @@
+#!/usr/bin/env node
+// Checks that the picture follows the sound that reaches the ear, which a device may hold back.
+import assert from "node:assert/strict";
+import { runInPage } from "./chromium.mjs";
+
+// The sound card's clock is set by hand, and it notes when the latest sound was to start.
+function preparePage() {
+  window.AudioContext = function () {
+    window.soundCard = new OfflineAudioContext(1, 48_000, 48_000);
+    soundCard.resume = async () => {};
+    return Object.defineProperty(soundCard, "currentTime", { value: 0, writable: true });
+  };
+  AudioBufferSourceNode.prototype.start = (when) => (soundCard.startedAt = when);
+}
+
+// In tape 1's first take, he talks from beat 6 to beat 9, at 110 beats a minute.
+async function watchTake() {
+  const frame = () => new Promise(requestAnimationFrame);
+  const button = (label) =>
+    [...document.querySelectorAll("button")].find((it) => it.textContent.includes(label));
+  while (!button("Start taping")) await frame();
+  button("Start taping").click();
+  await frame();
+
+  const beats = [8.9];
+  const devices = [{ outputLatency: 0.25 }];
+
+  const pictures = [];
+  for (const beat of beats) {
+    for (const device of devices) {
+      delete soundCard.baseLatency;
+      delete soundCard.outputLatency;
+      Object.assign(soundCard, device);
+      const delay = (device.baseLatency ?? 0) + (device.outputLatency ?? 0);
+      soundCard.currentTime = soundCard.startedAt + (beat * 60) / 110 + delay;
+      await frame();
+      await frame();
+      pictures.push({
+        beat,
+        device,
+        playhead: document.querySelector(".playhead")?.getAttribute("x1"),
+        isOnAir: document.querySelector(".on-air") !== null,
+        canAnswer: !button("Carried on").disabled,
+      });
+    }
+  }
+  return pictures;
+}
+
+const pictures = await runInPage("/?tape=1", preparePage, watchTake);
+for (const { beat, device, playhead, isOnAir, canAnswer } of pictures) {
+  const when = `when beat ${beat} is heard on ${JSON.stringify(device)}`;
+  assert.equal(canAnswer, beat >= 9, `answers open just as the music returns, ${when}`);
+  assert.equal(isOnAir, 6 <= beat && beat < 9, `he's on air just while he talks, ${when}`);
+  if (beat < 6) assert(Math.abs(playhead - beat) < 0.01, `the playhead is at ${playhead} ${when}`);
+}
