@@ -22,8 +22,15 @@ async function watchTake() {
   button("Start taping").click();
   await frame();
 
-  const beats = [8.9];
-  const devices = [{ outputLatency: 0.25 }];
+  const beats = [0, 0.5, 3, 5.98, 6.02, 8.9, 8.98, 9.02, 12];
+
+  // The device can change in the middle of a sound, and some browsers don't report these delays.
+  const devices = [
+    {},
+    { baseLatency: 0.02 },
+    { outputLatency: 0.25 },
+    ...[0, 0.03, 0.15, 2].map((outputLatency) => ({ baseLatency: 0.01, outputLatency })),
+  ];
 
   const pictures = [];
   for (const beat of beats) {
