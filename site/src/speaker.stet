@@ -7,7 +7,7 @@ pub port Speaker {
   play(samples: [F32]) -> Bool
   stop()
 
-  // How much of the latest sound has been played.
+  // How much of the latest sound has reached the ear.
   seconds_played() -> F64
 }
 
@@ -50,7 +50,14 @@ fn fade_out(context: AudioContext, end: F64) -> GainNode {
 
 fn seconds_since_start() -> F64 {
   context = @audio else return 0.0
-  max(0.0, context.current_time - @started_at)
+  max(0.0, context.current_time - device_delay(context) - @started_at)
+}
+
+// Wireless headphones can be half a beat behind the context's clock. Not every browser says so.
+fn device_delay(context: AudioContext) -> F64 {
+  base = if context.supports("baseLatency") { context.base_latency } else { 0.0 }
+  output = if context.supports("outputLatency") { context.output_latency } else { 0.0 }
+  base + output
 }
 
 fn stop_source() {
