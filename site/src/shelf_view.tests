@@ -1,6 +1,8 @@
 import json
 import test_tabs { BrowserTab, css, wait }
-import ./listening { FakeSpeaker, answer_takes, finish_tape, heading, open_game, wait_for_return }
+import ./listening {
+  FakeSpeaker, answer_takes, finish_tape, heading, listen, open_game, wait_for_return,
+}
 import ./heads { Head }
 import ./reading { Answer }
 import ./shelf { Shelf }
@@ -124,4 +126,16 @@ test "a shelf from an earlier version is kept and added to, and clearing erases 
   tab.click("Erase them")
   tab.reload()
   expect not tab.is_visible("Your shelf") and tab.stored(:local, "shelf") == `{"tapes":[]}`
+}
+
+test "clearing the shelf silences a take in another tab" {
+  taping = after_one_miss()
+  taping.click("Next take")
+  listen(3s)
+  expect taping.count(css(".on-air")) == 1
+  tab = open_game()
+  tab.click("Clear the shelf")
+  tab.click("Erase them")
+  listen(300ms)
+  expect taping.count(css(".on-air")) == 0 and Speaker.stop.calls.size == 1
 }
