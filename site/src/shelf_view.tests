@@ -139,3 +139,32 @@ test "clearing the shelf silences a take in another tab" {
   listen(300ms)
   expect taping.count(css(".on-air")) == 0 and Speaker.stop.calls.size == 1
 }
+
+fn store_answers(tab: BrowserTab, count: Size) {
+  var saved = Shelf {}
+  for i, cut in Tape(1).cuts[..count] { saved.record(1, "Tape 1", i, Answer { cut, said: :back }) }
+  tab.store(:unsent, "shelf", json.encode(saved))
+  listen(300ms)
+}
+
+// A tab that was asleep may not hear of a clearing until some takes have been answered again.
+test "whatever a tab is doing, it stops taping for good once any of its answers are erased" {
+  set_time_limit(120s)
+  (given, left) = each((1, 0), (3, 0), (3, 1), (3, 2))
+  tab = open_game()
+  store_answers(tab, given - 1)
+  tab.click(if given == 1 { "Start taping" } else { "Go on with take {given}" })
+  answer_takes(tab, "b")
+  if each(none, some("Next take"), some("Hear what he covered"), some("Play the song"))
+      is some(button) {
+    tab.click(button)
+  }
+
+  is_playing = css(`.key.record[y="55"]`)
+  expect tab.count(is_playing) == 1
+  for count in [left, given] {
+    store_answers(tab, count)
+    expect heading(tab) == "First, learn “Velvet Parade”"
+    expect tab.count(is_playing) == 0 and Speaker.stop.calls.size == 1
+  }
+}
