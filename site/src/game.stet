@@ -34,11 +34,10 @@ live master = Master { samples: band.perform(@tape.song), beat_size: @beat_size 
 pub live answers = @shelved.answers_to(@number)
 pub live is_finished = @answers.size == takes_per_tape
 
-// Another tab may answer takes or clear the shelf, so the screen follows what's saved.
 var is_taping = false
 pub var take_index = 0
 
-pub live screen: Screen = if @is_taping and @take_index <= @answers.size {
+pub live screen: Screen = if @is_taping {
   :taping
 } else if @is_finished {
   :report
@@ -130,6 +129,16 @@ task load_tape {
 
   stop_taping()
   if number_in_address() is none { router.replace("?tape={@number}") }
+}
+
+var answers_seen = 0
+
+// Another tab may clear the shelf, and a take can't go on without the answers that led to it.
+task notice_erased_answers {
+  restart on @answers.size
+
+  if @is_taping and @answers.size < @answers_seen { stop_taping() }
+  @answers_seen = @answers.size
 }
 
 fn number_in_address() -> SongNumber? { SongNumber.of(try (try router.query("tape")).to_int()) }
