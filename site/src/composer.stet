@@ -29,17 +29,18 @@ const bridge_rhythms: List<List<Int>> = [
 // A melody under way. Its notes are degrees of the scale, until it's put in a key.
 data Step { start: Int, end: Int, degree: Int }
 
-// The same number always gives the same song.
+// The same number always gives the same song. So it draws only with `below` and `float`, which Stet
+// keeps the same from one release to the next.
 pub fn compose(number: SongNumber) -> Song {
   var rng = random.new(number)
-  mode: Mode = if rng.chance(0.7) { :major } else { :minor }
-  key = Key { tonic: rng.between(62, 69), mode }
+  mode: Mode = if rng.float() < 0.7 { :major } else { :minor }
+  key = Key { tonic: 62 + rng.below(8), mode }
   chords = pick(edit rng, progressions(mode))
   Song {
     number,
     title: names.song_title(edit rng),
     band: names.band_name(edit rng),
-    tempo: rng.between(100, 126),
+    tempo: 100 + rng.below(27),
     key,
     tune: smoothest_tune(edit rng, key, chords),
     chords,
@@ -52,6 +53,19 @@ table progressions(mode: Mode) -> List<List<Int>> {
 }
 
 fn pick(edit rng: Rng, choices: [List<Int>]) -> List<Int> { choices[rng.below(choices.size)] }
+
+fn pick_by_weight(edit rng: Rng, weights: [F64]) -> Int {
+  var total = 0.0
+  for weight in weights { total += weight }
+  target = rng.float() * total
+  var reached = 0.0
+  for i, weight in weights {
+    reached += weight
+    if target < reached { return i }
+  }
+
+  panic("some weight is positive")
+}
 
 // A tune that moves by small steps is easier to keep in your head.
 fn smoothest_tune(edit rng: Rng, key: Key, chords: [Int]) -> Tune {
@@ -110,7 +124,7 @@ fn add_phrase(
       ease((degree - previous).abs()) * harmony(degree, start, chords) * pull * likeness
     })
 
-    chosen = rng.weighted(weights) else panic("a note of the chord is always in reach")
+    chosen = pick_by_weight(edit rng, weights)
     steps.push(Step { start, end: start + length, degree: lowest_degree + chosen })
   }
 }

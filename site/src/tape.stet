@@ -48,7 +48,7 @@ fn deal(edit rng: Rng, gaps: [Gap], rung: Rung) -> Cut {
 
   suitable = gaps.filter(gap => rung.suits(gap))
   gap = suitable[rng.below(suitable.size)]
-  gap.cut(Outcome.all[rng.below(Outcome.all.size)], rng.between(2, 3))
+  gap.cut(Outcome.all[rng.below(Outcome.all.size)], 2 + rng.below(2))
 }
 
 fn Rung.suits(self, gap: Gap) -> Bool {
