@@ -30,11 +30,15 @@ pub fn score(answers: [Answer]) -> Int { answers.count(answer => answer.is_right
 pub data Fit { head: Head, matches: Int }
 
 pub fn fit(habit: Habit, answers: [Answer]) -> Fit {
+  claim result.matches <= answers.count(answer => answer.is_long())
+
   fits = heads_with(habit).map(head => Fit { head, matches: count_matches(head, answers) })
   fits.min_by(it => -it.matches) else panic("every habit has a head")
 }
 
 fn count_matches(head: Head, answers: [Answer]) -> Int {
+  claim result <= answers.count(answer => answer.is_long())
+
   answers.count(answer => answer.is_long() and head.answer(answer.cut) == answer.said)
 }
 
@@ -56,19 +60,40 @@ pub fn verdict(answers: [Answer]) -> Habit? {
     }
   }
 
+  // Nor is it withheld when they're clear.
+  claim every habit: Habit {
+    if is_clear(habit, answers) { result == habit }
+  }
+
   proof steady_head_misses_only_slips(answers)
   prove fit(:steady, answers).matches == count_matches(:paced(100), answers)
   long_takes = answers.count(answer => answer.is_long())
   if long_takes < fewest_takes { return none }
-  for habit in [Habit.fast, Habit.slow, Habit.phrase] {
+  drifts = [Habit.fast, Habit.slow, Habit.phrase]
+  for i, habit in drifts {
+    invariant every earlier in 0..i { not is_clear(drifts[earlier], answers) }
+
     if 3 * fit(habit, answers).matches >= 2 * long_takes and stands_out(habit, answers) {
       return habit
     }
   }
 
+  prove not (is_clear(drifts[0], answers)
+    or is_clear(drifts[1], answers)
+    or is_clear(drifts[2], answers))
+
   // Two habits may beat keeping time, though neither stands out from the other.
   if Habit.all.any(habit => beats_keeping_time(habit, answers)) { return none }
   if 3 * fit(:steady, answers).matches >= 2 * long_takes { :steady } else { none }
+}
+
+// The habit explains two thirds of eight or more long takes, and two more than any other does.
+spec fn is_clear(habit: Habit, answers: [Answer]) -> Bool {
+  long_takes = answers.count(answer => answer.is_long())
+  matches = fit(habit, answers).matches
+  long_takes >= 8
+    and 3 * matches >= 2 * long_takes
+    and every other: Habit { other == habit or fit(other, answers).matches + 2 <= matches }
 }
 
 spec fn slips(answers: [Answer]) -> Int {
@@ -84,10 +109,16 @@ proof fn steady_head_misses_only_slips(answers: [Answer]) {
 
 // One slip is no habit, so it takes two answers.
 fn beats_keeping_time(habit: Habit, answers: [Answer]) -> Bool {
+  claim if result { slips(answers) >= 2 }
+
+  proof steady_head_misses_only_slips(answers)
   fit(habit, answers).matches >= count_matches(:paced(100), answers) + 2
 }
 
 fn stands_out(habit: Habit, answers: [Answer]) -> Bool {
+  claim if habit != :steady and is_clear(habit, answers) { result }
+
+  prove fit(:steady, answers).matches == count_matches(:paced(100), answers)
   Fit { head, matches } = fit(habit, answers)
 
   // A head that only ever jumps one way is much like a slow or a fast one, so it has to lead by
