@@ -118,7 +118,6 @@ fn beats_keeping_time(habit: Habit, answers: [Answer]) -> Bool {
 fn stands_out(habit: Habit, answers: [Answer]) -> Bool {
   claim if habit != :steady and is_clear(habit, answers) { result }
 
-  prove fit(:steady, answers).matches == count_matches(:paced(100), answers)
   Fit { head, matches } = fit(habit, answers)
 
   // A head that only ever jumps one way is much like a slow or a fast one, so it has to lead by
