@@ -239,3 +239,9 @@ $ stet prove
 - .is_finished() { none } else { number }
 + .answers.is_empty() { none } else { number }
 $ stet test site/src/shelf.tests
+
+* report: a long shelf never gets a habit
+@ reading.stet
+- 2 * long_takes and stands_out(habit, answers)
++ 2 * long_takes and long_takes < 99 and stands_out(habit, answers)
+$ stet prove verdict

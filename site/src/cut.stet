@@ -53,7 +53,7 @@ pub fn Cut.outcome(self) -> Outcome {
 }
 
 // The outcome changes only how long the announcer talks. So the music that's heard is the same
-// whichever answer is right, and the only way to tell is to keep the song going.
+// whichever answer is right.
 pub fn Gap.cut(self, outcome: Outcome, size: JumpSize) -> Cut {
   claim result.gap == self and result.talk > 0
   claim result.outcome() == outcome
