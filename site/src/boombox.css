@@ -27,28 +27,31 @@ text { text-anchor: middle }
 .reel { fill: none; stroke: var(--paper); stroke-width: 4 }
 .teeth { fill: none; stroke: var(--paper); stroke-width: 5; stroke-dasharray: 3 6.425 }
 
-/* The announcer's words cover the cassette, as his voice covers the song. */
 .on-air .lamp { fill: #ff4a2e; filter: drop-shadow(0 0 8px #ff4a2e) }
 .on-air .lamp-words { fill: white }
 
+/* His words grow over the cassette, as his voice covers the song. */
 .bubble {
   position: absolute;
-  inset: 36% 24% 5%;
-  padding: 2.5cqw 3.5cqw;
+  inset: auto 24% 8% auto;
+  max-width: 52%;
+  padding: 1.5cqw 2.5cqw;
   border: 0.6cqw solid var(--paper);
-  border-radius: 6cqw 6cqw 0 6cqw;
+  border-radius: 4cqw 4cqw 0 4cqw;
   background: var(--announcer);
   box-shadow: 0 1cqw 3cqw #0008;
   rotate: -3deg;
 }
 
+/* Once there are more than four lines, the latest ones show. */
 .bubble p {
   display: flex;
   align-items: flex-end;
-  height: 100%;
+  max-height: 4.8em;
   overflow: hidden;
   overflow-wrap: anywhere;
   text-align: left;
+  text-wrap: wrap;
   font: italic 700 4.4cqw/1.2 var(--font-heading);
 }
 

@@ -1,6 +1,10 @@
 // Helpers for page tests.
+import json
 import test_tabs { BrowserTab, css, open_tab, wait }
+import ./reading { Answer }
+import ./shelf { Shelf }
 import ./speaker { Speaker }
+import ./tape { Tape }
 
 // This speaker keeps time by the test's clock.
 pub data FakeSpeaker { works: Bool = true, started: Moment = Moment.epoch() }
@@ -56,4 +60,12 @@ pub fn finish_tape(tab: BrowserTab, letters: Str) {
   tab.click("Start taping")
   answer_takes(tab, letters)
   tab.click("See how your head runs")
+}
+
+// Saves a shelf on which tape 1's first takes were all called slips back, as another tab would.
+pub fn store_answers(tab: BrowserTab, count: Size) {
+  var saved = Shelf {}
+  for i, cut in Tape(1).cuts[..count] { saved.record(1, "Tape 1", i, Answer { cut, said: :back }) }
+  tab.store(:unsent, "shelf", json.encode(saved))
+  listen(300ms)
 }

@@ -1,7 +1,8 @@
 import json
 import test_tabs { BrowserTab, css, wait }
 import ./listening {
-  FakeSpeaker, answer_takes, finish_tape, heading, listen, open_game, wait_for_return,
+  FakeSpeaker, answer_takes, finish_tape, heading, listen, open_game, store_answers,
+  wait_for_return,
 }
 import ./heads { Head }
 import ./reading { Answer }
@@ -138,13 +139,6 @@ test "clearing the shelf silences a take in another tab" {
   tab.click("Erase them")
   listen(300ms)
   expect taping.count(css(".on-air")) == 0 and Speaker.stop.calls.size == 1
-}
-
-fn store_answers(tab: BrowserTab, count: Size) {
-  var saved = Shelf {}
-  for i, cut in Tape(1).cuts[..count] { saved.record(1, "Tape 1", i, Answer { cut, said: :back }) }
-  tab.store(:unsent, "shelf", json.encode(saved))
-  listen(300ms)
 }
 
 // A tab that was asleep may not hear of a clearing until some takes have been answered again.

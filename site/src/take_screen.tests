@@ -2,7 +2,9 @@ import math
 import test_tabs { BrowserTab, becomes_true, css, wait }
 import ./band
 import ./composer { compose }
-import ./listening { FakeSpeaker, answer_takes, heading, listen, open_game, wait_for_return }
+import ./listening {
+  FakeSpeaker, answer_takes, heading, listen, open_game, store_answers, wait_for_return,
+}
 import ./speaker { Speaker }
 
 with test_tabs, Speaker = FakeSpeaker {}
@@ -151,4 +153,19 @@ test "his words pile up as he says them" {
   listen(1100ms)
   late = tab.texts(css(".bubble p"))[0]
   expect late.starts_with(early) and 0 < early.size < late.size
+}
+
+// This runs in Chromium. In the last take he talks from beat 5 to beat 28.
+test "the bubble fits his words, and never outgrows the boombox" {
+  set_time_limit(120s)
+  tab = open_game()
+  store_answers(tab, 9)
+  tab.click("Go on with take 10")
+  listen(3100ms)
+  (radio, early) = (tab.bounding_box(css(".boombox")), tab.bounding_box(css(".bubble")))
+  expect early.width < 0.3 * radio.width and early.height < 0.3 * radio.height
+  listen(11s)
+  late = tab.bounding_box(css(".bubble"))
+  expect late.width > 0.45 * radio.width and late.height > 2.0 * early.height
+  expect late.y > radio.y and late.y + late.height < radio.y + radio.height
 }
