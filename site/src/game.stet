@@ -91,6 +91,19 @@ pub fn play_uncovered() {
   deck.play(:uncovered, @master.record_uncovered(@cut, new_babble()), @beat_size)
 }
 
+// The take that's playing uncovered, if one is.
+pub live uncovered_take = if deck.track == :uncovered and deck.is_playing {
+  some(@take_index)
+} else {
+  none
+}
+
+// This is for the report, where every take has been answered.
+pub fn hear_again(index: Int) {
+  @take_index = index
+  play_uncovered()
+}
+
 fn new_babble() -> Babble {
   size = @cut.talk * @beat_size
   @babble = Babble(Random.below(1_000_000_000), size.ceil_div(samples_per_millisecond))
@@ -137,7 +150,8 @@ var answers_seen = 0
 task notice_erased_answers {
   restart on @answers.size
 
-  if @is_taping and @answers.size < @answers_seen { stop_taping() }
+  is_in_take = @is_taping or deck.track == :uncovered
+  if is_in_take and @answers.size < @answers_seen { stop_taping() }
   @answers_seen = @answers.size
 }
 

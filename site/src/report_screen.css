@@ -7,8 +7,6 @@
 
 .summary h2 { margin: 0.2rem 0 0.6rem; font-size: clamp(1.6rem, 4vw, 2.3rem) }
 .summary .score { color: var(--announcer); font-weight: 700 }
-.right { color: var(--music) }
-.wrong { color: var(--announcer); font-weight: 700 }
 
 figure {
   display: grid;

@@ -1,12 +1,11 @@
 import browser
-import fields
 import icons { Icon }
 import router
-import extra/data_table
 import widgets/toasts
 import ./game
 import ./heads { Habit }
 import ./reading { Answer }
+import ./take_log { AnswerLog }
 import ./wording
 
 pub view ReportScreen() {
@@ -28,7 +27,7 @@ pub view ReportScreen() {
       <Icon name={icons.link}/>"Copy a link to this tape"
     </button>
   </div>
-  <TakeLog answers={game.answers}/>
+  <AnswerLog answers={game.answers}/>
 }
 
 fn copy_link() {
@@ -56,43 +55,4 @@ view Meters(answers: [Answer], verdict: Habit?) {
       </div>
     }
   </figure>
-}
-
-data LogRow { number: Int, talk: Int, music: Text, said: Text, head: Text, is_right: Bool }
-LogRow is fields.Fields
-
-fn log_row(number: Int, answer: Answer) -> LogRow {
-  LogRow {
-    number,
-    talk: answer.cut.talk,
-    music: wording.describe_jump(answer.cut),
-    said: answer.said.label,
-    head: wording.head_place(answer),
-    is_right: answer.is_right(),
-  }
-}
-
-view TakeLog(answers: [Answer]) {
-  live rows = List.filled_by(answers.size, i => log_row(i + 1, answers[i]))
-  live columns = [
-    data_table.column("number", "Take"),
-    data_table.column("talk", "He talked for"),
-    data_table.column("music", "The song"),
-    data_table.column("said", "You said"),
-    data_table.column("head", "Your head seemed"),
-  ]
-  live log = data_table.table(@rows, row => "{row.number}", @columns)
-
-  <data_table.Table table={@log} label="The takes">
-    view cell(row, field) {
-      match field {
-        "number" => "Take {row.number}"
-        "talk" => "{row.talk} beats"
-        "head" => <span class={if row.is_right { "right" } else { "wrong" }}>
-          {row.head}
-        </span>
-        else => "{@log.cell_text(row, field)}"
-      }
-    }
-  </data_table.Table>
 }

@@ -18,7 +18,8 @@ test "a player who gains a fifth on the long takes is told so" {
   expect tab.count(css(".lit")) == 17 and tab.count(css(".chosen .lit")) == 8
   expect tab.count(css("tbody tr")) == 10 and tab.count(css("tbody .wrong")) == 5
   expect tab.texts(css("tbody tr:nth-child(4) > *"))
-    == ["Take 4", "10 beats", "Skipped ahead 2 beats", "Carried on", "running ahead"]
+    == ["Take 4", "10 beats", "Skipped ahead 2 beats", "Carried on", "Wrong", ""]
+  expect tab.texts(css("tbody .right")) == List.filled(5, "Right")
 }
 
 test "each other kind of player gets their own verdict" {

@@ -1,0 +1,63 @@
+// A report's list of takes, each of which can be heard again.
+import fields
+import icons { Icon }
+import extra/data_table
+import ./deck
+import ./game
+import ./reading { Answer }
+import ./wording
+
+data AnswerRow { number: Int, talk: Int, music: Text, said: Text, result: Text }
+AnswerRow is fields.Fields
+
+fn answer_row(number: Int, answer: Answer) -> AnswerRow {
+  AnswerRow {
+    number,
+    talk: answer.cut.talk,
+    music: wording.describe_jump(answer.cut),
+    said: answer.said.label,
+    result: if answer.is_right() { "Right" } else { "Wrong" },
+  }
+}
+
+pub view AnswerLog(answers: [Answer]) {
+  live rows = List.filled_by(answers.size, i => answer_row(i + 1, answers[i]))
+  live columns = [
+    data_table.column("number", "Take"),
+    data_table.column("talk", "He talked for"),
+    data_table.column("music", "The song"),
+    data_table.column("said", "You said"),
+    data_table.column("result", "Result"),
+    data_table.actions_column("Hear it again"),
+  ]
+  live log = data_table.table(@rows, row => "{row.number}", @columns)
+
+  <data_table.Table class="log" table={@log} label="The takes">
+    view cell(row, field) {
+      match field {
+        "number" => "Take {row.number}"
+        "talk" => <span class="talk">"{row.talk} beats"</span>
+        "said" => <span class="said">{row.said}</span>
+        "result" => <span
+          class={if answers[row.number - 1].is_right() { "right" } else { "wrong" }}
+        >
+          {row.result}
+        </span>
+        "actions" => <HearButton index={row.number - 1}/>
+        else => "{@log.cell_text(row, field)}"
+      }
+    }
+  </data_table.Table>
+}
+
+view HearButton(index: Int) {
+  is_playing = game.uncovered_take == index
+
+  <button
+    class="ghost icon"
+    aria-label={if is_playing { "Stop take {index + 1}" } else { "Hear take {index + 1}" }}
+    on.click={if is_playing { deck.eject() } else { game.hear_again(index) }}
+  >
+    <Icon name={if is_playing { icons.square } else { icons.play }}/>
+  </button>
+}
