@@ -1,4 +1,5 @@
-// A tape is one game: a song, and ten takes of it with ever longer interruptions.
+// A tape is a song and two games. Side A has ten takes with ever longer interruptions, and side B
+// has eight long ones, after which the song always carries on.
 import random { Rng }
 import ./composer { compose }
 import ./cut { Cut, Gap, Outcome, fair_gaps, returns_unmistakably }
@@ -24,13 +25,33 @@ const ladder: List<Rung> = [
 
 pub const takes_per_tape = ladder.size
 
-pub type Tape { pub readonly song: Song, pub readonly cuts: List<Cut> }
+pub const marks_per_tape = 8
+
+const shortest_b_talk = 12
+const most_due_on_phrase = 2
+
+// Wherever he cuts in on side B, the song could be due at any of this many beats, or more.
+const fewest_possible_dues = 4
+
+// `cuts` are side A's takes. On side B he talks for the whole of each gap.
+pub type Tape {
+  pub readonly song: Song,
+  pub readonly cuts: List<Cut>,
+  pub readonly b_gaps: List<Gap>,
+}
   claim @cuts.size == takes_per_tape
   claim every cut in @cuts { returns_unmistakably(@song.tune, cut.gap) }
   // A jump is 2 or 3 beats, and the song would never have ended while he was talking.
   claim every cut in @cuts { cut.jump().abs() is 0 | 2 | 3 and cut.due() <= song_beats }
   // The first two takes warm up, and the other eight lose more than a phrase, as the report needs.
   claim every i, cut in @cuts { (cut.gap.length() > beats_per_phrase) == (i >= 2) }
+  claim @b_gaps.size == 8
+  claim every gap in @b_gaps { returns_unmistakably(@song.tune, gap) }
+  claim every gap in @b_gaps { gap.returns - gap.leaves >= 12 }
+  claim every later in 0..@b_gaps.size {
+    every earlier in 0..later { @b_gaps[earlier] != @b_gaps[later] }
+  }
+  claim @b_gaps.count(gap => gap.returns % 8 == 0) <= 2
 
 // The same number always gives the same tape, so that friends can compare their scores.
 pub fn Tape.new(number: SongNumber) -> Tape {
@@ -38,7 +59,7 @@ pub fn Tape.new(number: SongNumber) -> Tape {
   gaps = fair_gaps(song.tune)
   var rng = random.stream(number, 1), cuts = List<Cut>()
   for rung in ladder { cuts.push(deal(edit rng, gaps, rung)) }
-  Tape { song, cuts }
+  Tape { song, cuts, b_gaps: deal_side_b(number, gaps) }
 }
 
 // Each outcome is drawn afresh, so earlier answers say nothing about the next.
@@ -53,4 +74,27 @@ fn deal(edit rng: Rng, gaps: [Gap], rung: Rung) -> Cut {
 
 fn Rung.suits(self, gap: Gap) -> Bool {
   (gap.length() - @length).abs() <= 1 and gap.ends_on_phrase() == @ends_on_phrase
+}
+
+fn deal_side_b(number: SongNumber, gaps: [Gap]) -> List<Gap> {
+  var rng = random.stream(number, 2), dealt = List<Gap>()
+  for _ in 0..marks_per_tape {
+    choices = next_b_gaps(gaps, dealt)
+    dealt.push(choices[rng.below(choices.size)])
+  }
+
+  dealt
+}
+
+// The player sees where he cut in, and a late cut leaves room for only one or two long gaps. That
+// would give away where the song was due, so he cuts in only where several are still open.
+fn next_b_gaps(gaps: [Gap], dealt: [Gap]) -> List<Gap> {
+  may_end_on_phrase = dealt.count(gap => gap.ends_on_phrase()) < most_due_on_phrase
+  open = gaps.filter(gap => {
+    gap.length() >= shortest_b_talk
+      and not dealt.has(gap)
+      and (may_end_on_phrase or not gap.ends_on_phrase())
+  })
+
+  open.filter(gap => open.count(other => other.leaves == gap.leaves) >= fewest_possible_dues)
 }

@@ -6,8 +6,8 @@ import ./song
 test "the notes heard on return are found once in the song" (number: SongNumber) {
   tape = Tape(number)
   notes = tape.song.tune.notes
-  for cut in tape.cuts {
-    from = cut.gap.returns * 2
+  for gap in tape.cuts.map(cut => cut.gap) + tape.b_gaps {
+    from = gap.returns * 2
     heard = notes.filter(note => from <= note.start < from + 12).map(note => note.pitch)
     var places = 0
     for i in 0..=notes.size - heard.size {
@@ -38,6 +38,32 @@ test "each answer is right about a third of the time" {
   }
 }
 
+test "side B has eight long takes, all different, and at most two end on a phrase" (
+  number: SongNumber,
+) {
+  gaps = Tape(number).b_gaps
+  expect Set.of(gaps).size == 8 and gaps.size == 8
+  expect gaps.all(gap => 12 <= gap.returns - gap.leaves <= 22)
+  expect gaps.count(gap => gap.returns is 8 | 16 | 24 | 32) <= 2
+}
+
+test "on side B, a take's place in the order says nothing of its length" {
+  sides = List.filled_by(600, i => Tape(i + 1).b_gaps.map(gap => gap.length()))
+  for i in 1..8 {
+    longer = sides.count(side => side[i] > side[i - 1])
+    shorter = sides.count(side => side[i] < side[i - 1])
+    expect (longer - shorter).abs() < 75 and Set.of(sides.map(side => side[i])).size == 11
+  }
+}
+
+test "on side B, where he cuts in doesn't say where the song is due" {
+  var gaps = List<Gap>()
+  for number in 1..=600 { gaps.extend(Tape(number).b_gaps) }
+  for gap in Set.of(gaps) {
+    expect 3 * gaps.count(other => other == gap) < gaps.count(other => other.leaves == gap.leaves)
+  }
+}
+
 fn describe_label(song: Song) -> Text {
   "{song.title}, {song.band}, {song.tempo} bpm, {song.key.tonic} {song.key.mode.name}"
 }
@@ -47,20 +73,26 @@ fn describe_takes(tape: Tape) -> Text {
   tape.cuts.map(cut => "{cut.gap.leaves}+{cut.talk}>{cut.gap.returns}").join(" ")
 }
 
-fn fingerprint(first: SongNumber, last: SongNumber) -> Text {
-  var text = ""
+fn describe_side_b(tape: Tape) -> Text {
+  tape.b_gaps.map(gap => "{gap.leaves}>{gap.returns}").join(" ")
+}
+
+// The first is of the songs and their A sides, and the second of their B sides.
+fn fingerprints(first: SongNumber, last: SongNumber) -> (Text, Text) {
+  var text = "", b_text = ""
   for number in first..=last {
     tape = Tape(number)
     notes = tape.song.tune.notes.map(note => "{note.start}-{note.end}:{note.pitch}").join(" ")
     chords = tape.song.chords.map(chord => "{chord}").join(" ")
     text.add("{describe_label(tape.song)}; {chords}; {notes}; {describe_takes(tape)}\n")
+    b_text.add("{describe_side_b(tape)}\n")
   }
 
-  codec.hex(sha256.sha256(text)[..8])
+  (codec.hex(sha256.sha256(text)[..8]), codec.hex(sha256.sha256(b_text)[..8]))
 }
 
 // Shared links and the answers on people's shelves rely on a number giving the same tape forever.
-// So if either of these tests fails, don't update it, but undo the change or give the new tapes new
+// So if any of these tests fails, don't update it, but undo the change or give the new tapes new
 // numbers. The cause may be a new version of Stet, whose `random` draws in another way.
 test "some tapes are what they have always been" {
   (number, label, takes) = each(
@@ -83,21 +115,26 @@ test "some tapes are what they have always been" {
   expect describe_label(Tape(number).song) == label and describe_takes(Tape(number)) == takes
 }
 
+test "some B sides are what they have always been" {
+  expect describe_side_b(Tape(1)) == "4>21 6>21 5>24 6>26 4>16 5>21 8>21 5>17"
+  expect describe_side_b(Tape(99_999)) == "4>24 6>21 5>18 6>18 5>20 6>24 8>20 6>20"
+}
+
 test "every one of the 99,999 tapes can be dealt, and is what it has always been" {
   set_time_limit(120s)
-  (first, expected) = each(
-    (0, "f310fee77bb02642"),
-    (10_000, "a6fa87813b56bde7"),
-    (20_000, "c9a83492f6c3cf63"),
-    (30_000, "ed7dda419be80c4b"),
-    (40_000, "08f55ba490fe64df"),
-    (50_000, "e11136683df11c04"),
-    (60_000, "340374268efe5d0f"),
-    (70_000, "5ed55f15365ee10b"),
-    (80_000, "e34e2502a33e325a"),
-    (90_000, "56e04b4ab293966a"),
+  (first, side_a, side_b) = each(
+    (0, "f310fee77bb02642", "c803e675dc71d6b1"),
+    (10_000, "a6fa87813b56bde7", "d00ed6336ac303ea"),
+    (20_000, "c9a83492f6c3cf63", "7f5757fb564b8ad6"),
+    (30_000, "ed7dda419be80c4b", "98699dcbd46d5da9"),
+    (40_000, "08f55ba490fe64df", "41cb18d4db55c6d3"),
+    (50_000, "e11136683df11c04", "be62059cfc205501"),
+    (60_000, "340374268efe5d0f", "30e4cd6121b26dc9"),
+    (70_000, "5ed55f15365ee10b", "4572170e169bf56e"),
+    (80_000, "e34e2502a33e325a", "9cb443e900888a26"),
+    (90_000, "56e04b4ab293966a", "31c06be00e04496e"),
   )
-  expect fingerprint(max(1, first), first + 9999) == expected
+  expect fingerprints(max(1, first), first + 9999) == (side_a, side_b)
 }
 
 expect song.song_count == 99_999
