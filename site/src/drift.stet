@@ -1,0 +1,85 @@
+// Reads how the tune runs in a player's head, from where they marked it on side B.
+import json { Json }
+import ./cut { Beats, Gap }
+import ./tune { beats_per_phrase }
+
+// In points of drift.
+const widest_span = 15
+const steady_limit = 3
+
+// He talked for the whole gap, and `beat` is how far into the song the player's head had got.
+pub data Mark { gap: Gap, beat: Beats } where gap.leaves <= beat
+pub Mark is Json
+
+// This is negative if the mark is behind.
+pub fn Mark.beats_ahead(self) -> Int { @beat - @gap.returns }
+
+// The beats ahead, as a percentage of the beats of talk.
+pub fn Mark.drift(self) -> Int {
+  claim rounds_to(100 * (@beat - @gap.returns), @gap.returns - @gap.leaves, result)
+
+  divide_rounding(100 * @beats_ahead(), @gap.length())
+}
+
+// The song's end counts too, since it's where a fifth phrase would start.
+pub fn Mark.is_on_phrase(self) -> Bool {
+  claim result == (@beat is 8 | 16 | 24 | 32)
+
+  @beat % beats_per_phrase == 0
+}
+
+// Whether `whole` is the nearest whole number to a fraction, with halves going away from zero.
+spec fn rounds_to(top: Int, bottom: Int, whole: Int) -> Bool {
+  if top >= 0 {
+    (2 * whole - 1) * bottom <= 2 * top < (2 * whole + 1) * bottom
+  } else {
+    (2 * whole - 1) * bottom < 2 * top <= (2 * whole + 1) * bottom
+  }
+}
+
+fn divide_rounding(top: Int, bottom: Int) -> Int {
+  require bottom > 0
+  claim rounds_to(top, bottom, result)
+
+  size = (2 * top.abs() + bottom) / (2 * bottom)
+  if top < 0 { -size } else { size }
+}
+
+// How many drifts are dropped at each end.
+pub fn dropped_count(marks: [Mark]) -> Size { marks.size / 4 }
+
+// The middle half of the drifts, from the lowest to the highest.
+fn kept_drifts(marks: [Mark]) -> List<Int> {
+  drifts = marks.map(mark => mark.drift()).sorted()
+  drifts[dropped_count(marks)..drifts.size - dropped_count(marks)]
+}
+
+pub type Verdict = phrase | scattered | steady | fast(percent: Int) | slow(percent: Int)
+
+pub fn verdict(marks: [Mark]) -> Verdict {
+  require marks.size > 0
+
+  // Right marks keep time, unless three quarters of the takes were due on a phrase. No tape's are.
+  claim if marks.all(mark => mark.beat == mark.gap.returns) {
+    result == :steady or 4 * marks.count(mark => mark.gap.returns % 8 == 0) >= 3 * marks.size
+  }
+
+  // One who's never behind isn't called slow, nor one who's never ahead fast.
+  claim if marks.all(mark => mark.beat >= mark.gap.returns) { result is not :slow(_) }
+  claim if marks.all(mark => mark.beat <= mark.gap.returns) { result is not :fast(_) }
+
+  if 4 * marks.count(mark => mark.is_on_phrase()) >= 3 * marks.size { return :phrase }
+  judge(kept_drifts(marks))
+}
+
+fn judge(kept: [Int]) -> Verdict {
+  if kept[kept.size - 1] - kept[0] > widest_span { return :scattered }
+  mean = divide_rounding(kept.sum(), kept.size)
+  if mean > steady_limit {
+    :fast(mean)
+  } else if mean < -steady_limit {
+    :slow(-mean)
+  } else {
+    :steady
+  }
+}
