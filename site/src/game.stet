@@ -25,7 +25,7 @@ live saved = storage.slot("shelf", @earlier_saved.value, area: :unsent)
 pub live shelved = @saved.value
 
 // The address says which tape is in the deck. If it doesn't, the game picks one.
-var picked_number: SongNumber = @shelved.unfinished() else random_number()
+var picked_number: SongNumber = @shelved.unfinished()?.number else random_number()
 live number = number_in_address() else @picked_number
 pub live tape = Tape(@number)
 live beat_size = band.samples_per_beat(@tape.song.tempo)

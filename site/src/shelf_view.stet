@@ -5,7 +5,7 @@ import ./shelf { ShelvedTape }
 import ./wording
 
 pub view ShelfView() {
-  finished = game.shelved.finished_tapes()
+  finished = game.shelved.finished_tapes(:a)
 
   <section class="shelf dark" aria-label="Your shelf">
     <header>
@@ -35,7 +35,7 @@ view Spine(number: Int, tape: ShelvedTape) {
     >
       <span>{tape.title}</span>
       <small>
-        if tape.is_finished() { {score} } else { "{score} so far" }
+        if tape.is_finished(:a) { {score} } else { "{score} so far" }
       </small>
     </a>
   </li>

@@ -1,5 +1,6 @@
 // A tape is a song and two games. Side A has ten takes with ever longer interruptions, and side B
 // has eight long ones, after which the song always carries on.
+import json { Json }
 import random { Rng }
 import ./composer { compose }
 import ./cut { Cut, Gap, Outcome, fair_gaps, returns_unmistakably }
@@ -24,8 +25,17 @@ const ladder: List<Rung> = [
 ]
 
 pub const takes_per_tape = ladder.size
-
 pub const marks_per_tape = 8
+
+pub table Side | label: Str | takes: Int {
+  a            | "A"        | takes_per_tape
+  b            | "B"        | marks_per_tape
+}
+
+pub Side is Json
+
+pub data TapeSide { number: SongNumber, side: Side }
+pub TapeSide is Json
 
 const shortest_b_talk = 12
 const most_due_on_phrase = 2
