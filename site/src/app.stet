@@ -17,6 +17,7 @@ with Speaker = WebAudio {}
 claim before deck.play(track, samples, _) {
   match track {
     :interrupted => any Master.record_take returned recorded { identical(recorded, samples) }
+    :until_silence => any Master.record_until_silence returned recorded { identical(recorded, samples) }
     :uncovered => any Master.record_uncovered returned recorded { identical(recorded, samples) }
     else => true
   }
@@ -41,7 +42,11 @@ view Page() {
       <hgroup>
         <h1>"Under the " <em>"Announcer's"</em> " Voice"</h1>
         <p>
-          "Keep the song running in your head while the announcer talks over it. Then say whether it came back at the right place."
+          "Keep the song running in your head while the announcer talks over it. "
+          match game.side {
+            :a => "Then say whether it came back at the right place."
+            :b => "Then mark where you had got to."
+          }
         </p>
       </hgroup>
       <Boombox song={game.tape.song}/>

@@ -5,11 +5,14 @@ import ./song { Song }
 pub view Boombox(song: Song) {
   is_on_air = game.progress == :talking
 
+  // The reels' turns could be counted while he talks, and would then show how long he had talked.
+  hides_turns = game.progress is :talking | :marking
+
   <div class="boombox" class.on-air={is_on_air}>
     <svg
       viewBox="0 0 640 300"
       role="img"
-      aria-label="A radio cassette recorder, holding tape {song.number}"
+      aria-label="A radio cassette recorder, holding side {game.side.label} of tape {song.number}"
     >
       <path class="aerial" d="M590 64 L628 8"/>
       <path class="handle" d="M130 64 V40 q0 -16 16 -16 H494 q16 0 16 16 V64"/>
@@ -29,8 +32,7 @@ pub view Boombox(song: Song) {
       <Tuner station={song.number % 40}/>
       <Loudspeaker x={108}/>
       <Loudspeaker x={532}/>
-      // The reels stand still while he talks, or their turns could be counted.
-      <Cassette song={song} turn={if is_on_air { 0.0 } else { deck.beat * 50.0 }}/>
+      <Cassette song={song} turn={if hides_turns { 0.0 } else { deck.beat * 50.0 }}/>
     </svg>
     if is_on_air {
       <div class="bubble" aria-hidden="true"><p>{game.words_so_far()}</p></div>
@@ -67,7 +69,7 @@ view Cassette(song: Song, turn: F64) {
   <text class="song-title" x="320" y="166">{song.title}</text>
   <rect class="stripe" x="220" y="178" width="200" height="44"/>
   <rect class="recess" x="256" y="182" width="128" height="36" rx="18"/>
-  <text class="tape-number" x="320" y="235">"TAPE {song.number}"</text>
+  <text class="tape-number" x="320" y="235">"TAPE {song.number} · SIDE {game.side.label}"</text>
   <path class="recess" d="M258 272 l8 -24 h108 l8 24"/>
   for x in [275, 365] {
     <g transform="translate({x} 200)">

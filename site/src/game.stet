@@ -10,13 +10,14 @@ import ./recording { Master }
 import ./shelf { Shelf }
 import ./signal { samples_per_millisecond }
 import ./song { SongNumber, song_count }
-import ./tape { Tape, takes_per_tape }
+import ./tape { Side, Tape, TapeSide }
 import ./tune { beats_per_phrase }
 
 pub type Screen = learning | taping | report
 
 // How far the take has got. It's `stopped` if the deck was stopped or is playing something else.
-pub type Progress = stopped | lead_in | talking | returned
+// After the talk, the song has `returned` on side A, and the player is `marking` on side B.
+pub type Progress = stopped | lead_in | talking | returned | marking
 
 // Only the :unsent area outlasts a crash. A shelf that an earlier version kept in :local stands in
 // until the first save there.
@@ -24,15 +25,19 @@ live earlier_saved = storage.slot("shelf", Shelf {})
 live saved = storage.slot("shelf", @earlier_saved.value, area: :unsent)
 pub live shelved = @saved.value
 
-// The address says which tape is in the deck. If it doesn't, the game picks one.
-var picked_number: SongNumber = @shelved.unfinished()?.number else random_number()
-live number = number_in_address() else @picked_number
+// The address says which side of which tape is in the deck. If it doesn't, the game picks one.
+var picked: TapeSide = @shelved.unfinished() else new_song()
+pub live loaded = named_in_address() else @picked
+live number = @loaded.number
+pub live side = @loaded.side
 pub live tape = Tape(@number)
 live beat_size = band.samples_per_beat(@tape.song.tempo)
 live master = Master { samples: band.perform(@tape.song), beat_size: @beat_size }
 
 pub live answers = @shelved.answers_to(@number)
-pub live is_finished = @answers.size == takes_per_tape
+pub live marks = @shelved.marks_on(@number)
+pub live takes_done = if @side == :a { @answers.size } else { @marks.size }
+pub live is_finished = @takes_done == @side.takes
 
 var is_taping = false
 pub var take_index = 0
@@ -45,16 +50,17 @@ pub live screen: Screen = if @is_taping {
   :learning
 }
 
-pub live cut = @tape.cuts[@take_index]
-pub live answer = @answers.get(@take_index)
+pub live cut = @tape.cut_for(@side, @take_index)
+pub live answer = if @side == :a { @answers.get(@take_index) } else { none }
 
 // The announcer says something new each time, so that his words can't be learned as a clock.
 var babble = Babble(0, 0)
 
 pub live progress: Progress = match deck.track {
-  some(:interrupted) if deck.beat < F64(@cut.gap.leaves) => :lead_in
-  some(:interrupted) if deck.beat < F64(@cut.due()) => :talking
+  some(:interrupted | :until_silence) if deck.beat < F64(@cut.gap.leaves) => :lead_in
+  some(:interrupted | :until_silence) if deck.beat < F64(@cut.due()) => :talking
   some(:interrupted) => :returned
+  some(:until_silence) => :marking
   else => :stopped
 }
 
@@ -84,7 +90,10 @@ pub fn play_phrase(phrase: Int) {
 }
 
 pub fn play_take() {
-  deck.play(:interrupted, @master.record_take(@cut, new_babble()), @beat_size)
+  match @side {
+    :a => deck.play(:interrupted, @master.record_take(@cut, new_babble()), @beat_size)
+    :b => deck.play(:until_silence, @master.record_until_silence(@cut, new_babble()), @beat_size)
+  }
 }
 
 pub fn play_uncovered() {
@@ -114,13 +123,14 @@ fn new_babble() -> Babble {
 pub fn go_on() {
   if @is_finished { return stop_taping() }
   @is_taping = true
-  @take_index = @answers.size
+  @take_index = @takes_done
   play_take()
 }
 
 fn stop_taping() {
   deck.eject()
   @is_taping = false
+  @take_index = 0
 }
 
 pub fn say(said: Outcome) {
@@ -129,7 +139,11 @@ pub fn say(said: Outcome) {
   @saved.change(it => it.record(song.number, song.title, index, given))
 }
 
-pub fn new_tape() { router.push("?tape={random_number()}") }
+pub fn new_tape() { router.push(address_of(new_song())) }
+
+pub fn flip() {
+  router.push(address_of(TapeSide { number: @number, side: @side.other() }))
+}
 
 pub fn clear_shelf() {
   stop_taping()
@@ -138,23 +152,36 @@ pub fn clear_shelf() {
 }
 
 task load_tape {
-  restart on @number
+  restart on @loaded
 
   stop_taping()
-  if number_in_address() is none { router.replace("?tape={@number}") }
+  if named_in_address() is none { router.replace(address_of(@loaded)) }
 }
 
 var answers_seen = 0
 
 // Another tab may clear the shelf, and a take can't go on without the answers that led to it.
 task notice_erased_answers {
-  restart on @answers.size
+  restart on @takes_done
 
   is_in_take = @is_taping or deck.track == :uncovered
-  if is_in_take and @answers.size < @answers_seen { stop_taping() }
-  @answers_seen = @answers.size
+  if is_in_take and @takes_done < @answers_seen { stop_taping() }
+  @answers_seen = @takes_done
 }
 
-fn number_in_address() -> SongNumber? { SongNumber.of(try (try router.query("tape")).to_int()) }
+pub fn address_of(wanted: TapeSide) -> Href {
+  if wanted.side == :a { "?tape={wanted.number}" } else { "?tape={wanted.number}&side=b" }
+}
 
-fn random_number() -> SongNumber { 1 + Random.below(song_count) }
+fn named_in_address() -> TapeSide? {
+  named = try SongNumber.of(try (try router.query("tape")).to_int())
+  TapeSide { number: named, side: side_in_address() }
+}
+
+fn side_in_address() -> Side {
+  if router.query("side") == "b" { :b } else { :a }
+}
+
+fn new_song() -> TapeSide {
+  TapeSide { number: 1 + Random.below(song_count), side: side_in_address() }
+}

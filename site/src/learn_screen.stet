@@ -2,7 +2,6 @@ import icons { Icon }
 import ./deck
 import ./game
 import ./roll { SongRoll }
-import ./tape { takes_per_tape }
 import ./tune { beats_per_phrase, song_beats }
 
 pub view LearnScreen() {
@@ -30,16 +29,21 @@ pub view LearnScreen() {
     <SongButton class.primary={not @has_listened}/>
     <button class.primary={@has_listened} on.click={game.go_on()}>
       <Icon name={icons.cassette_tape}/>
-      if game.answers.is_empty() {
+      if game.takes_done == 0 {
         "Start taping"
       } else {
-        "Go on with take {game.answers.size + 1}"
+        "Go on with take {game.takes_done + 1}"
       }
     </button>
     <button on.click={game.new_tape()}><Icon name={icons.radio}/>"Try another song"</button>
+    <FlipButton/>
   </div>
   <p class="rules">
-    "You get {takes_per_tape} takes, and the announcer covers more of the song as they go on. When it returns, it may have slipped back, carried on or skipped ahead. You say which."
+    <strong>"Side {game.side.label}. "</strong>
+    match game.side {
+      :a => "You get {game.side.takes} takes, and the announcer covers more of the song as they go on. When it returns, it may have slipped back, carried on or skipped ahead. You say which."
+      :b => "You get {game.side.takes} takes, and the announcer talks for a long time in each. When he stops there's silence, and you mark the beat that your head had reached. This side can find even a slight drift."
+    }
   </p>
 }
 
@@ -49,4 +53,8 @@ pub view SongButton(...button) {
     <Icon name={if is_playing { icons.square } else { icons.play }}/>
     if is_playing { "Stop the song" } else { "Play the song" }
   </button>
+}
+
+pub view FlipButton() {
+  <button on.click={game.flip()}><Icon name={icons.repeat}/>"Flip the tape"</button>
 }

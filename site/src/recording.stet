@@ -18,7 +18,18 @@ pub fn Master.record_take(self, cut: Cut, babble: Babble) -> List<F32> {
   @splice(cut, voice.speak(babble, cut.talk * @beat_size))
 }
 
-// The same take, but with the song playing on under a quiet announcer, so any jump can be heard.
+// A take on side B, which ends as he stops.
+pub fn Master.record_until_silence(self, cut: Cut, babble: Babble) -> List<F32> {
+  spec talk = voice.speak(babble, cut.talk * @beat_size)
+  spec talk_start = cut.gap.leaves * @beat_size
+  claim result.size == talk_start + talk.size
+  claim every i in 0..talk_start { identical(result[i], @samples[i]) }
+  claim every i in 0..talk.size { identical(result[talk_start + i], talk[i]) }
+
+  @samples[..cut.gap.leaves * @beat_size] + voice.speak(babble, cut.talk * @beat_size)
+}
+
+// A whole take, but with the song playing on under a quiet announcer, so any jump can be heard.
 pub fn Master.record_uncovered(self, cut: Cut, babble: Babble) -> List<F32> {
   require cut.due() <= song_beats
   spec talk = voice.speak(babble, cut.talk * @beat_size)

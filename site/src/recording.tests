@@ -22,3 +22,9 @@ test "uncovered, a slip back plays two beats twice" {
   expect heard[4..10].map(sample => (sample / 0.85).round()) == [4.0, 5.0, 6.0, 7.0, 8.0, 9.0]
   expect heard[10..12] == [8.0, 9.0]
 }
+
+test "a take on side B ends as he stops" {
+  cut = Gap { leaves: 4, returns: 8 }.cut(:faithful, 2)
+  heard = counting_song().record_until_silence(cut, Babble(0, 0))
+  expect heard == [0.0, 1.0, 2.0, 3.0, 0.0, 0.0, 0.0, 0.0]
+}

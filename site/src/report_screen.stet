@@ -4,6 +4,7 @@ import router
 import widgets/toasts
 import ./game
 import ./heads { Habit }
+import ./learn_screen { FlipButton }
 import ./reading { Answer }
 import ./take_log { AnswerLog }
 import ./wording
@@ -26,6 +27,7 @@ pub view ReportScreen() {
     <button on.click={await copy_link()}>
       <Icon name={icons.link}/>"Copy a link to this tape"
     </button>
+    <FlipButton/>
   </div>
   <AnswerLog answers={game.answers}/>
 }

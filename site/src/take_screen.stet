@@ -16,8 +16,8 @@ pub const answer_keys: List<Command<Outcome>> = [
 
 pub view TakeScreen() {
   <div class="counter">
-    <span>"Take {game.take_index + 1} of {takes_per_tape}"</span>
-    <Marks answers={game.answers}/>
+    <span>"Take {game.take_index + 1} of {game.side.takes}"</span>
+    if game.side == :a { <Marks answers={game.answers}/> }
   </div>
   if game.answer is some(answer) { <Reveal answer={answer}/> } else { <Question/> }
 }
@@ -39,6 +39,7 @@ table prompt(progress: Progress) -> (Str, Str) {
   :lead_in  => ("Sing along in your head", "He could cut in at any moment.")
   :talking  => ("Oh no, it's him. Keep it going…", "Don't let the song stop in your head.")
   :returned => ("It's back. At the right place?", "Compare it with where you had got to.")
+  :marking  => ("He's stopped. Where had you got to?", "Mark the beat that your head had reached.")
 }
 
 table meaning(outcome: Outcome) -> Str {
@@ -52,9 +53,11 @@ view Question() {
 
   <hgroup aria-live="polite"><h2>{title}</h2><p>{hint}</p></hgroup>
   <TakeRoll song={game.tape.song} cut={game.cut} beat={deck.beat}/>
-  <div class="choices">
-    for command in answer_keys key command.id { <Choice command={command}/> }
-  </div>
+  if game.side == :a {
+    <div class="choices">
+      for command in answer_keys key command.id { <Choice command={command}/> }
+    </div>
+  }
 
   is_under_way = game.progress is :lead_in | :talking
 

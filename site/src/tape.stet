@@ -34,6 +34,8 @@ pub table Side | label: Str | takes: Int {
 
 pub Side is Json
 
+pub fn Side.other(self) -> Side { if self == :a { :b } else { :a } }
+
 pub data TapeSide { number: SongNumber, side: Side }
 pub TapeSide is Json
 
@@ -70,6 +72,17 @@ pub fn Tape.new(number: SongNumber) -> Tape {
   var rng = random.stream(number, 1), cuts = List<Cut>()
   for rung in ladder { cuts.push(deal(edit rng, gaps, rung)) }
   Tape { song, cuts, b_gaps: deal_side_b(number, gaps) }
+}
+
+pub fn Tape.cut_for(self, side: Side, take_index: Int) -> Cut {
+  claim returns_unmistakably(@song.tune, result.gap)
+  claim if side == :a { result == @cuts[take_index] }
+  claim if side == :b { result.gap == @b_gaps[take_index] and result.jump() == 0 }
+
+  match side {
+    :a => @cuts[take_index]
+    :b => Cut { gap: @b_gaps[take_index], talk: @b_gaps[take_index].length() }
+  }
 }
 
 // Each outcome is drawn afresh, so earlier answers say nothing about the next.

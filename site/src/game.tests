@@ -1,0 +1,60 @@
+import test_tabs { css, wait }
+import ./composer { compose }
+import ./listening { FakeSpeaker, heading, listen, open_game, store_answers }
+import ./speaker { Speaker }
+
+with test_tabs, Speaker = FakeSpeaker {}
+
+test "only side=b names side B, which has the same song" {
+  (query, label, takes) =
+    each(("&side=b", "B", 8), ("", "A", 10), ("&side=x", "A", 10), ("&side=B", "A", 10))
+  tab = open_game(address: "/?tape=1{query}")
+  expect heading(tab) == "First, learn “Velvet Parade”"
+  expect tab.texts(css(".tape-number")) == ["TAPE 1 · SIDE {label}"]
+  tab.click("Start taping")
+  expect tab.is_visible("Take 1 of {takes}")
+  expect Speaker.play.calls[0].args.samples.size == (if label == "A" { 15 } else { 21 }) * 17_454
+}
+
+test "the tape can be flipped however far its sides have got, and that silences it" {
+  (answered, side_a) = each((0, "Start taping"), (3, "Go on with take 4"), (10, "Tape a new song"))
+  tab = open_game()
+  store_answers(tab, answered)
+  tab.click(if answered == 10 { "Hear take 10" } else { "Play the song" })
+  tab.click("Flip the tape")
+  expect tab.address() == "/?tape=1&side=b" and tab.is_visible("Start taping")
+  expect Speaker.stop.calls.size == 1
+  tab.click("Flip the tape")
+  expect tab.address() == "/?tape=1" and tab.is_visible(side_a)
+}
+
+test "going back to side B from a take that only side A has ends that take" {
+  tab = open_game(address: "/?tape=1&side=b")
+  store_answers(tab, 9)
+  tab.click("Flip the tape")
+  tab.click("Go on with take 10")
+  listen(1s)
+  tab.back()
+  expect tab.is_visible("Start taping") and Speaker.stop.calls.size == 1
+}
+
+test "a new song keeps the side" {
+  tab = open_game(address: each("/?tape=1&side=b", "/?side=b"))
+  first = tab.address()
+  tab.click("Try another song")
+  expect tab.address() != first and [first, tab.address()].all(it => it.ends_with("&side=b"))
+}
+
+// In this take he cuts in at beat 4, and talks for 17.
+test "on side B there's silence when he stops, and the number keys answer nothing" {
+  tab = open_game(address: "/?tape=1&side=b")
+  tab.click("Start taping")
+  listen(11_400ms)
+  expect heading(tab) == "Oh no, it's him. Keep it going…"
+  listen(400ms)
+  expect heading(tab) == "He's stopped. Where had you got to?"
+  for key in ["1", "2", "3"] { tab.press(key) }
+  wait(10s)
+  expect Speaker.play.calls.size == 1 and tab.stored(:unsent, "shelf") is none
+  expect Speaker.play.calls[0].args.samples[..4 * 17_454] == band.perform(compose(1))[..4 * 17_454]
+}
