@@ -13,6 +13,7 @@
   --faded-ink: #655e6e;
   --announcer: #c8402b;
   --music: #14766e;
+  --mark: #233a8c;
   --lamp: #ffc05a;
   --font-heading: Georgia, "Liberation Serif", serif;
   --font-label: "Segoe Print", "Bradley Hand", Georgia, "Liberation Serif", serif;

@@ -9,7 +9,7 @@ import ./recording { Master }
 import ./report_screen { ReportScreen }
 import ./shelf_view { ShelfView }
 import ./speaker { Speaker, WebAudio }
-import ./take_screen { TakeScreen, answer_keys }
+import ./take_screen { TakeScreen, answer_keys, step_keys }
 
 with Speaker = WebAudio {}
 
@@ -18,6 +18,7 @@ claim before deck.play(track, samples, _) {
   match track {
     :interrupted => any Master.record_take returned recorded { identical(recorded, samples) }
     :until_silence => any Master.record_until_silence returned recorded { identical(recorded, samples) }
+    :from_mark(_) => any Master.record_from_mark returned recorded { identical(recorded, samples) }
     :uncovered => any Master.record_uncovered returned recorded { identical(recorded, samples) }
     else => true
   }
@@ -36,7 +37,13 @@ view Page() {
 
   <main
     class="light"
-    on.keydown={if @keys.press(event, answer_keys) is some(outcome) { game.say(outcome) }}
+    on.keydown={
+      if game.progress == :marking {
+        if @keys.press(event, step_keys) is some(step) { game.step_mark(step) }
+      } else if @keys.press(event, answer_keys) is some(outcome) {
+        game.say(outcome)
+      }
+    }
   >
     <header class="room">
       <hgroup>

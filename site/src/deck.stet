@@ -2,7 +2,7 @@
 import ./signal { sample_rate }
 import ./speaker { Speaker }
 
-pub type Track = song | phrase(Int) | interrupted | until_silence | uncovered
+pub type Track = song | phrase(Int) | interrupted | until_silence | from_mark(Int) | uncovered
 
 // The latest track. It and its beat stay as they were when the deck stopped.
 pub var track: Track? = none

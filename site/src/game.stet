@@ -11,7 +11,7 @@ import ./shelf { Shelf }
 import ./signal { samples_per_millisecond }
 import ./song { SongNumber, song_count }
 import ./tape { Side, Tape, TapeSide }
-import ./tune { beats_per_phrase }
+import ./tune { beats_per_phrase, song_beats }
 
 pub type Screen = learning | taping | report
 
@@ -60,9 +60,12 @@ pub live progress: Progress = match deck.track {
   some(:interrupted | :until_silence) if deck.beat < F64(@cut.gap.leaves) => :lead_in
   some(:interrupted | :until_silence) if deck.beat < F64(@cut.due()) => :talking
   some(:interrupted) => :returned
-  some(:until_silence) => :marking
+  some(:until_silence | :from_mark(_)) => :marking
   else => :stopped
 }
+
+// The mark is where the deck last played from, so it's gone once a take starts or stops.
+pub live marked_beat = if deck.track is some(:from_mark(beat)) { some(beat) } else { none }
 
 pub fn words_so_far() -> Text {
   samples = (deck.beat - F64(@cut.gap.leaves)) * F64(@beat_size)
@@ -73,6 +76,7 @@ pub fn words_so_far() -> Text {
 pub live song_beat = match deck.track {
   some(:song) if deck.is_playing => some(deck.beat)
   some(:phrase(phrase)) if deck.is_playing => some(F64(phrase * beats_per_phrase) + deck.beat)
+  some(:from_mark(beat)) if deck.is_playing => some(F64(beat) + deck.beat)
   else => none
 }
 
@@ -137,6 +141,18 @@ pub fn say(said: Outcome) {
   if @progress != :returned { return }
   (song, index, given) = (@tape.song, @take_index, Answer { cut: @cut, said })
   @saved.change(it => it.record(song.number, song.title, index, given))
+}
+
+// The mark can go from where he cut in to the song's end, and stops at either.
+pub fn move_mark(toward: Int) {
+  if @progress != :marking { return }
+  beat = toward.clamp(@cut.gap.leaves, song_beats)
+  deck.play(:from_mark(beat), @master.record_from_mark(beat), @beat_size)
+}
+
+// The first step, either way, puts the mark where he cut in.
+pub fn step_mark(step: Int) {
+  move_mark(if @marked_beat is some(beat) { beat + step } else { @cut.gap.leaves })
 }
 
 pub fn new_tape() { router.push(address_of(new_song())) }

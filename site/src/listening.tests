@@ -1,6 +1,7 @@
 // Helpers for page tests.
 import json
 import test_tabs { BrowserTab, css, open_tab, wait }
+import ./drift { Mark }
 import ./reading { Answer }
 import ./shelf { Shelf }
 import ./speaker { Speaker }
@@ -34,14 +35,16 @@ pub fn listen(time: Duration) {
   for _ in 0..time.ms() / 100 { wait(100ms) }
 }
 
-pub fn wait_for_return(tab: BrowserTab) {
+fn wait_until_enabled(tab: BrowserTab, button: Str) {
   for _ in 0..20 {
-    if tab.is_enabled("Carried on") { return }
+    if tab.is_enabled(button) { return }
     wait(1s)
   }
 
-  expect tab.is_enabled("Carried on")
+  expect tab.is_enabled(button)
 }
+
+pub fn wait_for_return(tab: BrowserTab) { wait_until_enabled(tab, "Carried on") }
 
 // Answers a take for each letter, which is b for back, c for carried on or a for ahead.
 pub fn answer_takes(tab: BrowserTab, letters: Str) {
@@ -66,6 +69,41 @@ pub fn finish_tape(tab: BrowserTab, letters: Str) {
 pub fn store_answers(tab: BrowserTab, count: Size) {
   var saved = Shelf {}
   for i, cut in Tape(1).cuts[..count] { saved.record(1, "Tape 1", i, Answer { cut, said: :back }) }
+  store_shelf(tab, saved)
+}
+
+// The same for marks on its side B, each of which is this many beats ahead.
+pub fn store_marks(tab: BrowserTab, ahead: [Int]) {
+  var saved = Shelf {}
+  for i, gap in Tape(1).b_gaps[..ahead.size] {
+    saved.record_mark(1, "Tape 1", i, Mark { gap, beat: gap.returns + ahead[i] })
+  }
+
+  store_shelf(tab, saved)
+}
+
+pub fn store_shelf(tab: BrowserTab, saved: Shelf) {
   tab.store(:unsent, "shelf", json.encode(saved))
   listen(300ms)
+}
+
+// Starts a take of tape 1's side B, after right marks on the earlier ones.
+pub fn start_b_take(number: Int) -> BrowserTab {
+  tab = open_game(address: "/?tape=1&side=b")
+  store_marks(tab, List.filled(number - 1, 0))
+  tab.click(if number == 1 { "Start taping" } else { "Go on with take {number}" })
+  tab
+}
+
+pub fn wait_for_silence(tab: BrowserTab) { wait_until_enabled(tab, "A beat later") }
+
+pub fn step_mark_to(tab: BrowserTab, beat: Int) {
+  if marked_beat(tab) is none { tab.press("right") }
+  steps = beat - (marked_beat(tab) else panic("a step makes a mark"))
+  for _ in 0..steps.abs() { tab.press(if steps < 0 { "left" } else { "right" }) }
+}
+
+pub fn marked_beat(tab: BrowserTab) -> Int? {
+  if tab.count(css("line.mark")) == 0 { return none }
+  (try tab.attribute(css("line.mark"), "x1")).to_int()
 }

@@ -1,8 +1,10 @@
 // Splices the song and the announcer into the samples that the player hears.
 import ./babble { Babble }
-import ./cut { Cut, return_beats }
+import ./cut { Beats, Cut, return_beats }
 import ./tune { song_beats }
 import ./voice
+
+const mark_beats = 2
 
 // A song that has been played once, at its one tempo. Every take is copied from it.
 pub data Master { samples: List<F32>, beat_size: Size } where samples.size == song_beats * beat_size
@@ -27,6 +29,15 @@ pub fn Master.record_until_silence(self, cut: Cut, babble: Babble) -> List<F32> 
   claim every i in 0..talk.size { identical(result[talk_start + i], talk[i]) }
 
   @samples[..cut.gap.leaves * @beat_size] + voice.speak(babble, cut.talk * @beat_size)
+}
+
+// Two beats of the song from a mark, or as much as is left. It's given nothing of the take, so it
+// can't hint at where the song was due.
+pub fn Master.record_from_mark(self, beat: Beats) -> List<F32> {
+  claim result.size == min(2, 32 - beat) * @beat_size
+  claim every i in 0..result.size { identical(result[i], @samples[beat * @beat_size + i]) }
+
+  @samples[beat * @beat_size..min(beat + mark_beats, song_beats) * @beat_size]
 }
 
 // A whole take, but with the song playing on under a quiet announcer, so any jump can be heard.

@@ -33,6 +33,22 @@ line, polyline { vector-effect: non-scaling-stroke }
   font-weight: 700;
 }
 
+.flagged { position: relative }
+.flagged small { position: absolute; top: 100%; font-size: 0.8rem; font-weight: 700; white-space: nowrap }
+.before-cut { fill: var(--rule); opacity: 0.6 }
+line.cut-in { stroke: var(--announcer); stroke-width: 2 }
+small.cut-in { color: var(--announcer) }
+line.mark { stroke: var(--mark); stroke-width: 5 }
+
+.flagged small.mark {
+  top: auto;
+  bottom: 100%;
+  padding: 0 0.4rem;
+  border-radius: 0.3rem;
+  color: white;
+  background: var(--mark);
+}
+
 @media (max-width: 44rem) {
   .lane { height: var(--lane-height, 6.5rem) }
 }

@@ -27,6 +27,28 @@ pub view TakeRoll(song: Song, cut: Cut, beat: F64) {
   </Lane>
 }
 
+// The whole song, for side B's player to mark. It isn't told where the song was due.
+pub view MarkRoll(song: Song, leaves: Int, mark: Int?, playhead: F64?) {
+  <div class="flagged">
+    <Lane beats={song_beats} label="The notes of {song.title}" playhead={playhead}>
+      <rect class="before-cut" width={leaves} height={height}/>
+      <Phrases/>
+      <Notes song={song} from={0} to={song_beats} playhead={playhead}/>
+      <line class="cut-in" x1={leaves} x2={leaves} y2={height}/>
+      if mark is some(beat) { <line class="mark" x1={beat} x2={beat} y2={height}/> }
+    </Lane>
+    <Flag class="cut-in" beat={leaves}>"he cut in"</Flag>
+    if mark is some(beat) { <Flag class="mark" beat={beat}>"your mark, {beat} beats in"</Flag> }
+  </div>
+}
+
+// A label that slides as its beat nears either edge, so that it stays within the picture.
+view Flag(beat: Int, children: view(), ...small) {
+  percent = 100.0 * F64(beat) / F64(song_beats)
+
+  <small style.left="{percent}%" style.translate="{-percent}%" ...>children()</small>
+}
+
 // The take above the song, with a ribbon from the notes that came back to where they belong.
 pub view Comparison(song: Song, cut: Cut, take_beat: F64?, song_beat: F64?) {
   (leaves, returns, due) = (cut.gap.leaves, cut.gap.returns, cut.due())

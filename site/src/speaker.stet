@@ -29,6 +29,9 @@ fn start_source(samples: [F32]) -> Bool {
   context = @audio else return false
   wake(context)
   stop_source()
+
+  // A mark at the song's end has nothing to play, and Web Audio refuses an empty buffer.
+  if samples.is_empty() { return true }
   buffer = context.create_buffer(1, samples.size, sample_rate)
   buffer.copy_to_channel(Float32Array(samples), 0)
   node = AudioBufferSourceNode(context, buffer: buffer)

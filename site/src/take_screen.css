@@ -26,6 +26,9 @@
 .marks .right { background: var(--music) }
 .marks .wrong { background: var(--announcer) }
 
+.has-flags { padding: 1.2rem 0 1rem }
+.slider { border-radius: 0.4rem; cursor: pointer; touch-action: none; user-select: none }
+
 /* The answers look like a tape deck's keys. */
 .choices { display: grid; grid-template-columns: repeat(3, minmax(0, 1fr)); gap: 0.5rem }
 
@@ -40,6 +43,7 @@
   background: #3b3857;
   box-shadow: 0 5px 0 var(--night);
   white-space: normal;
+  touch-action: manipulation;
 }
 
 .choices button:enabled:hover { background: var(--music) }

@@ -5,13 +5,20 @@ import ./deck
 import ./game { Progress }
 import ./reading { Answer, score }
 import ./reveal { Reveal }
-import ./roll { TakeRoll }
+import ./roll { MarkRoll, TakeRoll }
 import ./tape { takes_per_tape }
+import ./tune { song_beats }
 
 pub const answer_keys: List<Command<Outcome>> = [
   Command { id: Outcome.back, label: Outcome.back.label, keys: "1" },
   Command { id: Outcome.faithful, label: Outcome.faithful.label, keys: "2" },
   Command { id: Outcome.ahead, label: Outcome.ahead.label, keys: "3" },
+]
+
+// Each id is the beats that it moves the mark by.
+pub const step_keys: List<Command<Int>> = [
+  Command { id: -1, label: "A beat earlier", keys: "left" },
+  Command { id: 1, label: "A beat later", keys: "right" },
 ]
 
 pub view TakeScreen() {
@@ -52,12 +59,19 @@ view Question() {
   (title, hint) = prompt(game.progress)
 
   <hgroup aria-live="polite"><h2>{title}</h2><p>{hint}</p></hgroup>
-  <TakeRoll song={game.tape.song} cut={game.cut} beat={deck.beat}/>
-  if game.side == :a {
-    <div class="choices">
-      for command in answer_keys key command.id { <Choice command={command}/> }
-    </div>
-  }
+  <div class.has-flags={game.side == :b}>
+    if game.progress == :marking {
+      <MarkSlider leaves={game.cut.gap.leaves}/>
+    } else {
+      <TakeRoll song={game.tape.song} cut={game.cut} beat={deck.beat}/>
+    }
+  </div>
+  <div class="choices">
+    match game.side {
+      :a => for command in answer_keys key command.id { <Choice command={command}/> }
+      :b => for command in step_keys key command.id { <Step command={command}/> }
+    }
+  </div>
 
   is_under_way = game.progress is :lead_in | :talking
 
@@ -83,6 +97,60 @@ view Choice(command: Command<Outcome>) {
   >
     <strong><Icon name={icon}/>{outcome.label}</strong>
     <small>{meaning(outcome)}</small>
+    <span class="key wide-only"><KeyCaps keys={command.keys}/></span>
+  </button>
+}
+
+view MarkSlider(leaves: Int) {
+  var is_dragging = false
+
+  <div
+    class="slider"
+    role="slider"
+    tabindex="0"
+    autofocus
+    aria-label="Your mark"
+    aria-valuemin={leaves}
+    aria-valuemax={song_beats}
+    aria-valuenow={game.marked_beat}
+    aria-valuetext={if game.marked_beat is some(beat) { "{beat} beats in" } else { "No mark yet" }}
+    on.keydown.up.prevent={game.step_mark(1)}
+    on.keydown.down.prevent={game.step_mark(-1)}
+    on.pointerdown={
+      @is_dragging = event.button == 0
+      if @is_dragging { game.move_mark(beat_under(event, leaves)) }
+    }
+    on.pointermove={
+      beat = beat_under(event, leaves)
+      if @is_dragging and game.marked_beat != beat { game.move_mark(beat) }
+    }
+    on.pointerup={@is_dragging = false}
+    on.pointercancel={@is_dragging = false}
+  >
+    <MarkRoll
+      song={game.tape.song}
+      leaves={leaves}
+      mark={game.marked_beat}
+      playhead={game.song_beat}
+    />
+  </div>
+}
+
+// The nearest beat that can be marked.
+fn beat_under(pointer: PointerEvent, leaves: Int) -> Int {
+  (pointer.x / pointer.width * F64(song_beats)).round().to_int_clamped(leaves, song_beats)
+}
+
+view Step(command: Command<Int>) {
+  <button
+    aria-label={command.label}
+    disabled={game.progress != :marking}
+    on.click={game.step_mark(command.id)}
+  >
+    <strong>
+      <Icon name={if command.id < 0 { icons.step_back } else { icons.step_forward }}/>
+      {command.label}
+    </strong>
     <span class="key wide-only"><KeyCaps keys={command.keys}/></span>
   </button>
 }

@@ -3,7 +3,8 @@ import test_tabs { BrowserTab, becomes_true, css, wait }
 import ./band
 import ./composer { compose }
 import ./listening {
-  FakeSpeaker, answer_takes, heading, listen, open_game, store_answers, wait_for_return,
+  FakeSpeaker, answer_takes, heading, listen, open_game, marked_beat, start_b_take, step_mark_to,
+  store_answers, wait_for_silence, wait_for_return,
 }
 import ./speaker { Speaker }
 
@@ -168,4 +169,84 @@ test "the bubble fits his words, and never outgrows the boombox" {
   late = tab.bounding_box(css(".bubble"))
   expect late.width > 0.45 * radio.width and late.height > 2.0 * early.height
   expect late.y > radio.y and late.y + late.height < radio.y + radio.height
+}
+
+// In side B's sixth take he cuts in 5 beats into the song, and talks for 16.
+fn marking() -> BrowserTab {
+  tab = start_b_take(6)
+  wait_for_silence(tab)
+  tab
+}
+
+test "nothing can be marked while he talks, and there's no mark when he stops" {
+  tab = start_b_take(6)
+  for pause in [1s, 10s] {
+    listen(pause)
+    tab.press("right")
+    expect tab.is_disabled("A beat later") and tab.is_disabled("A beat earlier")
+    expect tab.count(css(".slider")) == 0 and tab.count(css(".note")) < 7
+  }
+
+  expect heading(tab) == "Oh no, it's him. Keep it going…"
+  wait_for_silence(tab)
+  expect tab.count(css(".slider .note")) == 31 and tab.attribute(css("line.cut-in"), "x1") == "5"
+  expect marked_beat(tab) is none and Speaker.play.calls.size == 1
+}
+
+test "the mark steps from where he cut in to the song's end, and plays up to two beats" {
+  set_time_limit(120s)
+  tab = marking()
+  (song, beat) = (band.perform(compose(1)), 17_454)
+  tab.click(each("A beat earlier", "A beat later"))
+  expect marked_beat(tab) == 5
+  tab.press("left")
+  expect marked_beat(tab) == 5
+  tab.click("A beat later")
+  tab.press_in("Your mark", "up")
+  expect tab.texts(css("small.mark")) == ["your mark, 7 beats in"]
+  for (mark, end) in [(24, 26), (19, 21), (30, 32), (31, 32), (32, 32)] {
+    step_mark_to(tab, mark)
+    expect Speaker.play.calls.last()?.args.samples == song[mark * beat..end * beat]
+  }
+
+  tab.press("right")
+  wait(5s)
+  expect marked_beat(tab) == 32 and tab.is_enabled("A beat earlier")
+}
+
+test "starting a take again removes its mark" {
+  tab = marking()
+  step_mark_to(tab, 9)
+  tab.click("Start this take again")
+  expect heading(tab) == "Sing along in your head"
+  wait_for_silence(tab)
+  expect marked_beat(tab) is none
+}
+
+// This runs in Chromium.
+test "the mark follows a mouse or a finger, and its buttons suit a phone" {
+  set_time_limit(120s)
+  tab = marking()
+  lane = css(".slider .lane")
+  tab.point_at(lane, 23.6, 12.0)
+  expect marked_beat(tab) is none
+  tab.pointer_down()
+  expect marked_beat(tab) == 24
+  for (x, beat) in [(24.4, 24), (2.0, 5), (1.0, 5), (33.0, 32), (19.4, 19)] {
+    tab.point_at(lane, x, 12.0)
+    expect marked_beat(tab) == beat
+  }
+
+  tab.pointer_up()
+  tab.point_at(lane, 10.0, 12.0)
+
+  // The take played, and then each new place once.
+  expect marked_beat(tab) == 19 and Speaker.play.calls.size == 5
+  tab.resize(320, 700)
+  tab.finger_down(lane, 12.0, 12.0)
+  expect marked_beat(tab) == 12
+  tab.finger_move(lane, 31.8, 12.0)
+  tab.finger_up()
+  expect marked_beat(tab) == 32 and not tab.overflows_horizontally(css("html"))
+  expect tab.bounding_boxes(css(".choices button")).all(it => min(it.width, it.height) >= 44.0)
 }
