@@ -70,6 +70,9 @@ main {
 .inlay p { font-size: 1rem }
 .inlay hgroup p { color: var(--faded-ink) }
 
+/* Side B's pictures have a label above them and another below. */
+.has-flags { padding: 1.2rem 0 1rem }
+
 .controls { display: flex; flex-wrap: wrap; gap: 0.6rem }
 .controls button { min-height: 2.75rem; padding-inline: 1.1rem; font-size: 1rem }
 .controls button:not(.primary) { color: var(--ink); background: var(--paper-shade) }

@@ -19,6 +19,7 @@ claim before deck.play(track, samples, _) {
     :interrupted => any Master.record_take returned recorded { identical(recorded, samples) }
     :until_silence => any Master.record_until_silence returned recorded { identical(recorded, samples) }
     :from_mark(_) => any Master.record_from_mark returned recorded { identical(recorded, samples) }
+    :comeback => any Master.record_comeback returned recorded { identical(recorded, samples) }
     :uncovered => any Master.record_uncovered returned recorded { identical(recorded, samples) }
     else => true
   }
@@ -30,7 +31,7 @@ claim never uses Speaker.play except [deck.play]
 
 // The shelf changes only when a take is answered, or when the player has agreed to clear it.
 claim before game.clear_shelf() { dialog.confirm returned true }
-claim never uses Storage.set except [game.say, game.clear_shelf]
+claim never uses Storage.set except [game.say, game.confirm_mark, game.clear_shelf]
 
 view Page() {
   var keys = shortcuts.Listener()

@@ -2,7 +2,9 @@
 import ./signal { sample_rate }
 import ./speaker { Speaker }
 
-pub type Track = song | phrase(Int) | interrupted | until_silence | from_mark(Int) | uncovered
+// Side A's take is `interrupted`. Side B's plays `until_silence`, then `from_mark` at each move of
+// the mark, and last its `comeback`.
+pub type Track = song | phrase(Int) | interrupted | until_silence | from_mark(Int) | comeback | uncovered
 
 // The latest track. It and its beat stay as they were when the deck stopped.
 pub var track: Track? = none

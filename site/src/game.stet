@@ -5,6 +5,7 @@ import ./babble { Babble }
 import ./band
 import ./cut { Outcome }
 import ./deck
+import ./drift { Mark }
 import ./reading { Answer }
 import ./recording { Master }
 import ./shelf { Shelf }
@@ -52,6 +53,7 @@ pub live screen: Screen = if @is_taping {
 
 pub live cut = @tape.cut_for(@side, @take_index)
 pub live answer = if @side == :a { @answers.get(@take_index) } else { none }
+pub live confirmed = if @side == :b { @marks.get(@take_index) } else { none }
 
 // The announcer says something new each time, so that his words can't be learned as a clock.
 var babble = Babble(0, 0)
@@ -60,7 +62,7 @@ pub live progress: Progress = match deck.track {
   some(:interrupted | :until_silence) if deck.beat < F64(@cut.gap.leaves) => :lead_in
   some(:interrupted | :until_silence) if deck.beat < F64(@cut.due()) => :talking
   some(:interrupted) => :returned
-  some(:until_silence | :from_mark(_)) => :marking
+  some(:until_silence | :from_mark(_)) if @confirmed is none => :marking
   else => :stopped
 }
 
@@ -83,6 +85,7 @@ pub live song_beat = match deck.track {
 // How many beats of the take have gone by, while it's playing.
 pub live take_beat = match deck.track {
   some(:interrupted | :uncovered) if deck.is_playing => some(deck.beat)
+  some(:comeback) if deck.is_playing => some(F64(@cut.due()) + deck.beat)
   else => none
 }
 
@@ -155,6 +158,15 @@ pub fn step_mark(step: Int) {
   move_mark(if @marked_beat is some(beat) { beat + step } else { @cut.gap.leaves })
 }
 
+pub fn confirm_mark() {
+  beat = @marked_beat else return
+  (song, index, given) = (@tape.song, @take_index, Mark { gap: @cut.gap, beat })
+  @saved.change(it => it.record_mark(song.number, song.title, index, given))
+
+  // The shelf refuses a mark if another tab has just erased the earlier ones.
+  if @confirmed is some(mark) { deck.play(:comeback, @master.record_comeback(mark.gap), @beat_size) }
+}
+
 pub fn new_tape() { router.push(address_of(new_song())) }
 
 pub fn flip() {
@@ -175,14 +187,16 @@ task load_tape {
 }
 
 var answers_seen = 0
+var tapes_seen = 0
 
-// Another tab may clear the shelf, and a take can't go on without the answers that led to it.
+// Another tab may clear the shelf. That stops any take, even a side's first.
 task notice_erased_answers {
-  restart on @takes_done
+  restart on @takes_done, @shelved.tapes.size
 
   is_in_take = @is_taping or deck.track == :uncovered
-  if is_in_take and @takes_done < @answers_seen { stop_taping() }
-  @answers_seen = @takes_done
+  was_cleared = @takes_done < @answers_seen or @shelved.tapes.size < @tapes_seen
+  if is_in_take and was_cleared { stop_taping() }
+  (@answers_seen, @tapes_seen) = (@takes_done, @shelved.tapes.size)
 }
 
 pub fn address_of(wanted: TapeSide) -> Href {

@@ -103,6 +103,12 @@ pub fn step_mark_to(tab: BrowserTab, beat: Int) {
   for _ in 0..steps.abs() { tab.press(if steps < 0 { "left" } else { "right" }) }
 }
 
+pub fn confirm_at(tab: BrowserTab, beat: Int) {
+  wait_for_silence(tab)
+  step_mark_to(tab, beat)
+  tab.click("Confirm")
+}
+
 pub fn marked_beat(tab: BrowserTab) -> Int? {
   if tab.count(css("line.mark")) == 0 { return none }
   (try tab.attribute(css("line.mark"), "x1")).to_int()

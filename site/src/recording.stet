@@ -1,6 +1,6 @@
 // Splices the song and the announcer into the samples that the player hears.
 import ./babble { Babble }
-import ./cut { Beats, Cut, return_beats }
+import ./cut { Beats, Cut, Gap, return_beats }
 import ./tune { song_beats }
 import ./voice
 
@@ -40,6 +40,14 @@ pub fn Master.record_from_mark(self, beat: Beats) -> List<F32> {
   @samples[beat * @beat_size..min(beat + mark_beats, song_beats) * @beat_size]
 }
 
+// The music that ends a take. On side B it's held back until the mark is confirmed.
+pub fn Master.record_comeback(self, gap: Gap) -> List<F32> {
+  claim result.size == return_beats * @beat_size
+  claim every i in 0..result.size { identical(result[i], @samples[gap.returns * @beat_size + i]) }
+
+  @samples[gap.returns * @beat_size..(gap.returns + return_beats) * @beat_size]
+}
+
 // A whole take, but with the song playing on under a quiet announcer, so any jump can be heard.
 pub fn Master.record_uncovered(self, cut: Cut, babble: Babble) -> List<F32> {
   require cut.due() <= song_beats
@@ -74,8 +82,6 @@ fn Master.splice(self, cut: Cut, talk: [F32]) -> List<F32> {
   var samples = List<F32>()
   samples.extend(@samples[..cut.gap.leaves * @beat_size])
   samples.extend(talk)
-  samples.extend(
-    @samples[cut.gap.returns * @beat_size..(cut.gap.returns + return_beats) * @beat_size]
-  )
+  samples.extend(@record_comeback(cut.gap))
   samples
 }

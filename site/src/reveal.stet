@@ -1,9 +1,10 @@
 // Shows what really happened, once the player has answered.
 import icons { Icon }
+import ./drift { Mark }
 import ./game
 import ./learn_screen { SongButton }
 import ./reading { Answer }
-import ./roll { Comparison }
+import ./roll { Comparison, MarkComparison }
 import ./wording
 
 pub view Reveal(answer: Answer) {
@@ -24,6 +25,30 @@ pub view Reveal(answer: Answer) {
     take_beat={game.take_beat}
     song_beat={game.song_beat}
   />
+  <Controls/>
+}
+
+pub view MarkReveal(mark: Mark) {
+  <hgroup role="status">
+    <h2>
+      if mark.beats_ahead() == 0 { <span class="right">"Yes! "</span> }
+      "Your mark was {wording.describe_mark(mark).lower_ascii()}."
+    </h2>
+    <p>
+      "He talked for {mark.gap.length()} beats, so that's a drift of {wording.describe_drift(mark.drift())}."
+    </p>
+  </hgroup>
+  <div class="has-flags">
+    <MarkComparison
+      song={game.tape.song}
+      mark={mark}
+      playhead={game.take_beat else game.song_beat}
+    />
+  </div>
+  <Controls/>
+}
+
+view Controls() {
   <div class="controls">
     <button class="primary" autofocus on.click={game.go_on()}>
       if game.is_finished { "See how your head runs" } else { "Next take" }

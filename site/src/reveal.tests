@@ -1,7 +1,12 @@
+import json
 import test_tabs { BrowserTab, css }
 import ./band
 import ./composer { compose }
-import ./listening { FakeSpeaker, answer_takes, heading, listen, open_game, wait_for_return }
+import ./listening {
+  FakeSpeaker, answer_takes, confirm_at, heading, listen, open_game, start_b_take, step_mark_to,
+  wait_for_return, wait_for_silence,
+}
+import ./shelf { Shelf }
 import ./speaker { Speaker }
 
 with test_tabs, Speaker = FakeSpeaker {}
@@ -69,4 +74,45 @@ test "a double click on an answer doesn't press the button that takes its place"
   tab.point_at("Slipped back", 60.0, 50.0)
   tab.double_click("Slipped back")
   expect tab.is_visible("Take 1 of 10") and tab.bounding_box("Next take").width > 60.0
+}
+
+// In side B's sixth take he cuts in 5 beats into the song, and talks for 16.
+test "only the confirmed mark is kept, and the song comes back where it was due" {
+  set_time_limit(120s)
+  tab = start_b_take(6)
+  (song, beat) = (band.perform(compose(1)), 17_454)
+  wait_for_silence(tab)
+  step_mark_to(tab, 24)
+  confirm_at(tab, 19)
+  saved = json.decode<Shelf>(tab.stored(:unsent, "shelf") else "")
+  expect saved.marks_on(1).map(mark => mark.beat) == [21, 21, 24, 26, 16, 19]
+  expect Speaker.play.calls.last()?.args.samples == song[21 * beat..27 * beat]
+  expect tab.attribute(css(".playhead"), "x1") == "21"
+  expect heading(tab) == "Your mark was 2 beats behind."
+  expect tab.is_visible("He talked for 16 beats, so that's a drift of -13%.")
+  expect tab.attribute(css("line.mark"), "x1") == "19" and tab.attribute(css(".due"), "x1") == "21"
+  expect tab.texts(css(".flagged small")) == ["your mark, 19 beats in", "due here, 21 beats in"]
+  expect tab.name_of(css(".marks")) == "6 of 8 marked" and tab.count(css(".marks .off")) == 1
+
+  plays = Speaker.play.calls.size
+  tab.press("right")
+  tab.click("Hear what he covered")
+  heard = Speaker.play.calls[plays].args.samples
+  expect heard[21 * beat..] == song[21 * beat..27 * beat]
+  expect List
+    .filled_by(16 * beat, i => heard[5 * beat + i] - 0.85 * song[5 * beat + i])
+    .all(sample => sample.abs() < 0.1)
+}
+
+test "a mark that's right or ahead is told so, and the next take has no mark" {
+  (beat, verdict, drift) = each(
+    (16, "Yes! Your mark was right on the beat.", "0%"),
+    (17, "Your mark was 1 beat ahead.", "+8%"),
+  )
+  tab = start_b_take(5)
+  confirm_at(tab, beat)
+  expect heading(tab) == verdict
+  expect tab.is_visible("He talked for 12 beats, so that's a drift of {drift}.")
+  tab.press("enter")
+  expect tab.is_visible("Take 6 of 8") and tab.is_disabled("Confirm")
 }

@@ -37,7 +37,8 @@ line, polyline { vector-effect: non-scaling-stroke }
 .flagged small { position: absolute; top: 100%; font-size: 0.8rem; font-weight: 700; white-space: nowrap }
 .before-cut { fill: var(--rule); opacity: 0.6 }
 line.cut-in { stroke: var(--announcer); stroke-width: 2 }
-small.cut-in { color: var(--announcer) }
+small.cut-in, .due-flag { color: var(--announcer) }
+.covered { fill: var(--announcer); opacity: 0.14 }
 line.mark { stroke: var(--mark); stroke-width: 5 }
 
 .flagged small.mark {

@@ -1,7 +1,8 @@
 // Pictures of the tune, with time running to the right and higher notes drawn higher.
 // One unit across is one beat.
 import random
-import ./cut { Cut, return_beats }
+import ./cut { Cut, Gap, return_beats }
+import ./drift { Mark }
 import ./song { Song }
 import ./tune { Note, beats_per_phrase, song_beats, ticks_per_beat }
 
@@ -39,6 +40,25 @@ pub view MarkRoll(song: Song, leaves: Int, mark: Int?, playhead: F64?) {
     </Lane>
     <Flag class="cut-in" beat={leaves}>"he cut in"</Flag>
     if mark is some(beat) { <Flag class="mark" beat={beat}>"your mark, {beat} beats in"</Flag> }
+  </div>
+}
+
+// A confirmed mark beside the place where the song was due.
+pub view MarkComparison(song: Song, mark: Mark, playhead: F64?) {
+  Gap { leaves, returns } = mark.gap
+
+  <div class="flagged">
+    <Lane beats={song_beats} label="The song, with {mark.gap.length()} beats covered" playhead={playhead}>
+      <rect class="covered" x={leaves} width={returns - leaves} height={height}/>
+      <Phrases/>
+      <Notes song={song} from={0} to={leaves} playhead={playhead}/>
+      <Notes class="unheard" song={song} from={leaves} to={song_beats} playhead={playhead}/>
+      <Return song={song} from={returns} at={returns} playhead={playhead}/>
+      <line class="mark" x1={mark.beat} x2={mark.beat} y2={height}/>
+      <line class="due" x1={returns} x2={returns} y2={height}/>
+    </Lane>
+    <Flag class="mark" beat={mark.beat}>"your mark, {mark.beat} beats in"</Flag>
+    <Flag class="due-flag" beat={returns}>"due here, {returns} beats in"</Flag>
   </div>
 }
 

@@ -1,9 +1,10 @@
 import json
 import test_tabs { BrowserTab, css, wait }
 import ./listening {
-  FakeSpeaker, answer_takes, finish_tape, heading, listen, open_game, store_answers,
-  wait_for_return,
+  FakeSpeaker, answer_takes, confirm_at, start_b_take, step_mark_to, wait_for_silence, finish_tape,
+  heading, listen, open_game, store_answers, wait_for_return,
 }
+import ./drift { Mark }
 import ./heads { Head }
 import ./reading { Answer }
 import ./shelf { Shelf }
@@ -161,4 +162,56 @@ test "whatever a tab is doing, it stops taping for good once any of its answers 
     expect heading(tab) == "First, learn “Velvet Parade”"
     expect tab.count(is_playing) == 0 and Speaker.stop.calls.size == 1
   }
+}
+
+test "of two tabs that are marking one take, only the first to confirm counts" {
+  tabs = [open_game(address: "/?tape=1&side=b"), open_game(address: "/?tape=1&side=b")]
+  for tab in tabs { tab.click("Start taping") }
+  for i, tab in tabs {
+    wait_for_silence(tab)
+    step_mark_to(tab, 5 + i)
+  }
+
+  tabs[0].click("Confirm")
+  listen(300ms)
+  plays = Speaker.play.calls.size
+  tabs[1].press("right")
+  expect tabs.all(tab => heading(tab) == "Your mark was 16 beats behind.")
+  expect not tabs[1].is_visible("Confirm") and Speaker.play.calls.size == plays
+}
+
+test "a tab that has missed another's mark or clearing can't confirm over it" {
+  (marks, shown, comebacks) =
+    each((2, "Yes! Your mark was right on the beat.", 1), (0, "First, learn “Velvet Parade”", 0))
+  tab = start_b_take(2)
+  wait_for_silence(tab)
+  step_mark_to(tab, 7)
+  var other = Shelf {}
+  for i, gap in Tape(1).b_gaps[..marks] {
+    other.record_mark(1, "Tape 1", i, Mark { gap, beat: gap.returns })
+  }
+
+  tab.store(:unsent, "shelf", json.encode(other), is_heard: false)
+  plays = Speaker.play.calls.size
+  tab.click("Confirm")
+  expect json.decode<Shelf>(tab.stored(:unsent, "shelf") else "") == other
+  expect heading(tab) == shown and Speaker.play.calls.size == plays + comebacks
+}
+
+test "clearing erases both sides, and stops side B's take in another tab, even its first" {
+  tab = after_one_miss()
+  taping = open_game(address: "/?tape=1&side=b")
+  taping.click("Start taping")
+  if each(false, true) {
+    confirm_at(taping, 5)
+    taping.click("Next take")
+  }
+
+  listen(4s)
+  expect taping.count(css(".on-air")) == 1
+  tab.click("Clear the shelf")
+  tab.click("Erase them")
+  listen(300ms)
+  expect taping.is_visible("Start taping") and taping.count(css(`.key.record[y="55"]`)) == 0
+  expect tab.stored(:unsent, "shelf") == `{"tapes":[]}`
 }

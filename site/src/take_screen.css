@@ -25,8 +25,8 @@
 
 .marks .right { background: var(--music) }
 .marks .wrong { background: var(--announcer) }
+.marks .off { background: var(--mark) }
 
-.has-flags { padding: 1.2rem 0 1rem }
 .slider { border-radius: 0.4rem; cursor: pointer; touch-action: none; user-select: none }
 
 /* The answers look like a tape deck's keys. */
@@ -47,6 +47,8 @@
 }
 
 .choices button:enabled:hover { background: var(--music) }
+
+.choices .confirm { background: var(--mark) }
 
 .choices button:disabled {
   color: var(--faded-ink);

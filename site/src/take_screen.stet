@@ -2,11 +2,12 @@ import icons { Icon }
 import widgets/shortcuts { Command, KeyCaps }
 import ./cut { Outcome }
 import ./deck
+import ./drift { Mark }
 import ./game { Progress }
 import ./reading { Answer, score }
-import ./reveal { Reveal }
+import ./reveal { MarkReveal, Reveal }
 import ./roll { MarkRoll, TakeRoll }
-import ./tape { takes_per_tape }
+import ./tape { marks_per_tape, takes_per_tape }
 import ./tune { song_beats }
 
 pub const answer_keys: List<Command<Outcome>> = [
@@ -24,17 +25,40 @@ pub const step_keys: List<Command<Int>> = [
 pub view TakeScreen() {
   <div class="counter">
     <span>"Take {game.take_index + 1} of {game.side.takes}"</span>
-    if game.side == :a { <Marks answers={game.answers}/> }
+    match game.side {
+      :a => <AnswerTally answers={game.answers}/>
+      :b => <MarkTally marks={game.marks}/>
+    }
   </div>
-  if game.answer is some(answer) { <Reveal answer={answer}/> } else { <Question/> }
+  if game.answer is some(answer) {
+    <Reveal answer={answer}/>
+  } else if game.confirmed is some(mark) {
+    <MarkReveal mark={mark}/>
+  } else {
+    <Question/>
+  }
 }
 
-view Marks(answers: [Answer]) {
+view AnswerTally(answers: [Answer]) {
   <span class="marks" role="img" aria-label="{score(answers)} right out of {answers.size}">
     for i in 0..takes_per_tape {
       match answers.get(i) {
         some(answer) if answer.is_right() => <span class="right"><Icon name={icons.check}/></span>
         some(_) => <span class="wrong"><Icon name={icons.x}/></span>
+        none => <span></span>
+      }
+    }
+  </span>
+}
+
+view MarkTally(marks: [Mark]) {
+  <span class="marks" role="img" aria-label="{marks.size} of {marks_per_tape} marked">
+    for i in 0..marks_per_tape {
+      match marks.get(i)?.beats_ahead() {
+        some(0) => <span class="right"><Icon name={icons.check}/></span>
+        some(ahead) => <span class="off">
+          <Icon name={if ahead > 0 { icons.chevron_right } else { icons.chevron_left }}/>
+        </span>
         none => <span></span>
       }
     }
@@ -69,7 +93,12 @@ view Question() {
   <div class="choices">
     match game.side {
       :a => for command in answer_keys key command.id { <Choice command={command}/> }
-      :b => for command in step_keys key command.id { <Step command={command}/> }
+      :b => {
+        for command in step_keys key command.id { <Step command={command}/> }
+        <button class="confirm" disabled={game.marked_beat is none} on.click={game.confirm_mark()}>
+          <strong><Icon name={icons.check}/>"Confirm"</strong>
+        </button>
+      }
     }
   </div>
 

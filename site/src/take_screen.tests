@@ -184,13 +184,14 @@ test "nothing can be marked while he talks, and there's no mark when he stops" {
     listen(pause)
     tab.press("right")
     expect tab.is_disabled("A beat later") and tab.is_disabled("A beat earlier")
+    expect tab.is_disabled("Confirm")
     expect tab.count(css(".slider")) == 0 and tab.count(css(".note")) < 7
   }
 
   expect heading(tab) == "Oh no, it's him. Keep it going…"
   wait_for_silence(tab)
   expect tab.count(css(".slider .note")) == 31 and tab.attribute(css("line.cut-in"), "x1") == "5"
-  expect marked_beat(tab) is none and Speaker.play.calls.size == 1
+  expect marked_beat(tab) is none and tab.is_disabled("Confirm") and Speaker.play.calls.size == 1
 }
 
 test "the mark steps from where he cut in to the song's end, and plays up to two beats" {
@@ -219,8 +220,9 @@ test "starting a take again removes its mark" {
   step_mark_to(tab, 9)
   tab.click("Start this take again")
   expect heading(tab) == "Sing along in your head"
+  expect tab.is_disabled("Confirm")
   wait_for_silence(tab)
-  expect marked_beat(tab) is none
+  expect marked_beat(tab) is none and tab.is_disabled("Confirm")
 }
 
 // This runs in Chromium.
@@ -249,4 +251,27 @@ test "the mark follows a mouse or a finger, and its buttons suit a phone" {
   tab.finger_up()
   expect marked_beat(tab) == 32 and not tab.overflows_horizontally(css("html"))
   expect tab.bounding_boxes(css(".choices button")).all(it => min(it.width, it.height) >= 44.0)
+}
+
+// He cuts in at beat 5 in takes 3, 6 and 8, which are due at beats 24, 21 and 17.
+test "takes that are due at different places look and sound alike until the mark is confirmed" {
+  set_time_limit(120s)
+  var seen = List<Text>(), heard = List<List<F32>>()
+  for number in [3, 6, 8] {
+    tab = start_b_take(number)
+    wait_for_silence(tab)
+    expect tab.count(css(`.teeth[transform="rotate(0)"]`)) == 2 and tab.count(css(".playhead")) == 0
+    silent = (tab.texts(css(".inlay > :not(.counter)")), tab.count(css(".lane *")))
+    step_mark_to(tab, 21)
+    seen.push(
+      "{silent.0.join(" ")} {silent.1} {tab.texts(css(".inlay > :not(.counter)")).join(" ")}"
+    )
+    heard.push(Speaker.play.calls.last()?.args.samples else [])
+    tab.close()
+  }
+
+  expect Set.of(seen).size == 1
+    and heard[0].size > 0
+    and heard[0] == heard[1]
+    and heard[1] == heard[2]
 }

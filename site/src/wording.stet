@@ -1,5 +1,6 @@
 // Puts cuts and readings into words.
 import ./cut { Cut }
+import ./drift { Mark }
 import ./heads { Habit, Head }
 import ./reading { Answer }
 
@@ -25,6 +26,17 @@ pub fn explain(answer: Answer) -> Text {
   if answer.is_right() { return "{talk} You didn't lose the thread." }
   "{talk} You said “{answer.said.label.lower_ascii()}”, as if your head was {head_place(answer)}."
 }
+
+pub fn describe_mark(mark: Mark) -> Text {
+  beats = mark.beats_ahead().abs().with_noun("beat", "beats")
+  match mark.beats_ahead() {
+    0 => "Right on the beat"
+    ahead if ahead > 0 => "{beats} ahead"
+    else => "{beats} behind"
+  }
+}
+
+pub fn describe_drift(drift: Int) -> Text { if drift > 0 { "+{drift}%" } else { "{drift}%" } }
 
 pub table headline(verdict: Habit?) -> Str {
   some(:steady) => "The tune in your head keeps time"
