@@ -1,6 +1,7 @@
 // Reads how the tune runs in a player's head, from where they marked it on side B.
 import json { Json }
 import ./cut { Beats, Gap }
+import ./heads { Habit }
 import ./tune { beats_per_phrase }
 
 // In points of drift.
@@ -46,7 +47,7 @@ fn divide_rounding(top: Int, bottom: Int) -> Int {
 }
 
 // How many drifts are dropped at each end.
-pub fn dropped_count(marks: [Mark]) -> Size { marks.size / 4 }
+fn dropped_count(marks: [Mark]) -> Size { marks.size / 4 }
 
 // The middle half of the drifts, from the lowest to the highest.
 fn kept_drifts(marks: [Mark]) -> List<Int> {
@@ -54,7 +55,30 @@ fn kept_drifts(marks: [Mark]) -> List<Int> {
   drifts[dropped_count(marks)..drifts.size - dropped_count(marks)]
 }
 
+pub data RankedDrift { take_number: Int, drift: Int, is_dropped: Bool }
+
+// Every take's drift, from the lowest to the highest.
+pub fn ranked_drifts(marks: [Mark]) -> List<RankedDrift> {
+  order = List.filled_by(marks.size, i => i).sorted_by(i => marks[i].drift())
+  dropped = dropped_count(marks)
+  List.filled_by(order.size, rank => RankedDrift {
+    take_number: order[rank] + 1,
+    drift: marks[order[rank]].drift(),
+    is_dropped: rank < dropped or rank >= order.size - dropped,
+  })
+}
+
 pub type Verdict = phrase | scattered | steady | fast(percent: Int) | slow(percent: Int)
+
+pub fn Verdict.habit(self) -> Habit? {
+  match self {
+    :phrase => :phrase
+    :scattered => none
+    :steady => :steady
+    :fast(_) => :fast
+    :slow(_) => :slow
+  }
+}
 
 pub fn verdict(marks: [Mark]) -> Verdict {
   require marks.size > 0

@@ -78,6 +78,8 @@ test "the verdict agrees with a plain reading" (first: SongNumber, lean: Slip, s
     }
 
     expect verdict(marks) == plain_verdict(marks)
+    expect ranked_drifts(marks).filter(it => not it.is_dropped).map(it => it.drift)
+      == kept_drifts(marks)
   }
 }
 

@@ -25,3 +25,23 @@ figcaption { margin: 0; color: inherit }
 .lamps span { flex: 1; height: 1rem; border-radius: 2px; background: #2f2d48 }
 .lamps .lit { background: #8d8ba0 }
 .chosen .lit { background: var(--lamp); box-shadow: 0 0 0.5rem #ffc05a88 }
+
+.drifts { gap: 0 }
+.drifts figcaption { margin-bottom: 0.5rem }
+.drifts small { color: inherit }
+.drift-row { display: grid; grid-template-columns: 2.9rem minmax(0, 1fr) 5.9rem; gap: 0.6rem; align-items: center }
+.axis { grid-column: 2; display: grid; grid-template-columns: 1fr auto 1fr }
+.axis span:last-child { text-align: right }
+.drift { color: var(--lamp); white-space: nowrap }
+.drift.dropped { color: #9c99b0 }
+.drift svg { width: 100%; height: 1.4rem; overflow: visible; stroke: currentColor; stroke-width: 2 }
+.drift circle { fill: currentColor }
+.dropped circle { fill: var(--night) }
+.dropped .stem { stroke-dasharray: 3 3 }
+.zero { stroke: #8d8ba0; stroke-width: 1 }
+
+/* A phone needs the room for the picture, so there only a screen reader gets the word. */
+@media (max-width: 44rem) {
+  .drift-row { grid-template-columns: 2.9rem minmax(0, 1fr) 2.7rem }
+  .amount small { font-size: 0 }
+}

@@ -1,5 +1,7 @@
 import test_tabs { css }
-import ./listening { FakeSpeaker, finish_tape, heading, open_game }
+import ./band
+import ./composer { compose }
+import ./listening { FakeSpeaker, confirm_at, finish_tape, heading, open_game, store_marks }
 import ./speaker { Speaker }
 
 with test_tabs, Speaker = FakeSpeaker {}
@@ -48,4 +50,60 @@ test "a player whose head starts the phrase again is told that it jumps, if the 
   finish_tape(tab, letters)
   expect heading(tab) == "The tune in your head {verdict}"
   expect tab.texts(css(".matches"))[3] == "8 of 8"
+}
+
+// This is also where the page's JavaScript is seen to deal the side that the native tests do.
+test "a link plays side B's eight takes in any browser, and the marks are read" {
+  set_time_limit(120s)
+  tab = open_game(address: "/?tape=99999&side=b")
+  tab.click("Start taping")
+  (song, beat) = (band.perform(compose(99_999)), 16_134)
+  for (leaves, due) in [(4, 24), (6, 21), (5, 18), (6, 18), (5, 20), (6, 24), (8, 20), (6, 20)] {
+    if tab.is_visible("Next take") { tab.click("Next take") }
+    heard = Speaker.play.calls.last()?.args.samples else []
+    expect heard.size == due * beat and heard[..leaves * beat] == song[..leaves * beat]
+    for half_second in heard[leaves * beat..].reversed().chunks(16_000) {
+      expect half_second.size < 16_000 or half_second.any(sample => sample.abs() > 0.2)
+    }
+
+    confirm_at(tab, leaves + 1)
+    expect Speaker.play.calls.last()?.args.samples == song[due * beat..(due + 6) * beat]
+  }
+
+  // The drifts are -95, -93, -92, -92, -93, -94, -92 and -93.
+  tab.click("See how your head runs")
+  expect heading(tab) == "The tune in your head runs about 93% slow"
+  tab.click("Copy a link to this tape")
+  expect tab.copied() is some(link) and link.ends_with("/?tape=99999&side=b")
+  tab.click("Tape a new song")
+  expect tab.address().ends_with("&side=b") and tab.is_visible("Start taping")
+}
+
+// On tape 1 he talks for 17, 15, 19, 20, 12, 16, 13 and 12 beats, and the song is due at beat 21,
+// 21, 24, 26, 16, 21, 21 and 17.
+test "side B's report pictures the drifts around zero, and shows which were dropped" {
+  tab = open_game(address: "/?tape=1&side=b")
+  store_marks(tab, [1, 1, 0, -5, 1, 1, 1, 2])
+  expect heading(tab) == "The tune in your head runs about 7% fast"
+  expect tab.texts(css(".score")) == ["1 of 8 right on the beat"]
+  expect tab.texts(css(".drift > :first-child")) == [4, 3, 1, 6, 2, 5, 7, 8].map(n => "Take {n}")
+  expect tab.texts(css(".amount"))
+    == ["-25% dropped", "0% dropped", "+6%", "+6%", "+7%", "+8%", "+8% dropped", "+17% dropped"]
+  expect tab.count(css(".dropped")) == 4
+  for (row, place) in [(3, "0%"), (4, "50%"), (5, "62%"), (10, "84%")] {
+    expect tab.attribute(css(".drift:nth-child({row}) circle"), "cx") == place
+  }
+}
+
+test "each other kind of marker gets their own verdict" {
+  (ahead, verdict) = each(
+    ([0, 0, 0, 0, 0, 0, 0, 0], "keeps time"),
+    ([-1, -1, -1, -1, -1, -1, -1, -1], "runs about 7% slow"),
+    ([3, -5, 0, 6, 0, 3, 1, 1], "jumps to the start of a phrase"),
+    ([3, -5, 0, 5, 0, 3, 1, 1], "is hard to pin down"),
+    ([2, -2, 2, -2, 2, -2, 2, -2], "is hard to pin down"),
+  )
+  tab = open_game(address: "/?tape=1&side=b")
+  store_marks(tab, ahead)
+  expect heading(tab) == "The tune in your head {verdict}"
 }

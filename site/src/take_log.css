@@ -38,7 +38,7 @@
   .log :global(tbody tr > :nth-child(5)) { grid-area: result }
   .log :global(tbody tr > :nth-child(6)) { grid-area: hear }
 
-  .talk, .said { color: var(--faded-ink); font-size: 0.94em }
+  .talk, .said, .places { color: var(--faded-ink); font-size: 0.94em }
   .talk::after { content: " of talk" }
   .said { text-transform: lowercase }
   .said::before { content: "You said "; text-transform: none }

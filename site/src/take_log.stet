@@ -3,6 +3,7 @@ import fields
 import icons { Icon }
 import extra/data_table
 import ./deck
+import ./drift { Mark }
 import ./game
 import ./reading { Answer }
 import ./wording
@@ -45,6 +46,46 @@ pub view AnswerLog(answers: [Answer]) {
         </span>
         "actions" => <HearButton index={row.number - 1}/>
         else => "{@log.cell_text(row, field)}"
+      }
+    }
+  </data_table.Table>
+}
+
+data MarkRow { number: Int, talk: Int, ahead: Int, due: Int, drift: Int }
+MarkRow is fields.Fields
+
+fn mark_row(number: Int, mark: Mark) -> MarkRow {
+  MarkRow {
+    number,
+    talk: mark.gap.length(),
+    ahead: mark.beats_ahead(),
+    due: mark.gap.returns,
+    drift: mark.drift(),
+  }
+}
+
+pub view MarkLog(marks: [Mark]) {
+  live rows = List.filled_by(marks.size, i => mark_row(i + 1, marks[i]))
+  live columns = [
+    data_table.column("number", "Take"),
+    data_table.column("talk", "He talked for"),
+    data_table.column("ahead", "Your mark"),
+    data_table.column("due", "Beats into the song"),
+    data_table.column("drift", "Drift"),
+    data_table.actions_column("Hear it again"),
+  ]
+  live log = data_table.table(@rows, row => "{row.number}", @columns)
+
+  <data_table.Table class="log" table={@log} label="The takes">
+    view cell(row, field) {
+      mark = marks[row.number - 1]
+      match field {
+        "number" => "Take {row.number}"
+        "talk" => <span class="talk">"{row.talk} beats"</span>
+        "ahead" => <span class.right={row.ahead == 0}>{wording.describe_mark(mark)}</span>
+        "due" => <span class="places">"Due at {row.due}, marked {mark.beat}"</span>
+        "drift" => "{wording.describe_drift(row.drift)}"
+        else => <HearButton index={row.number - 1}/>
       }
     }
   </data_table.Table>

@@ -1,7 +1,7 @@
 import test_tabs { BrowserTab, css }
 import ./band
 import ./composer { compose }
-import ./listening { FakeSpeaker, heading, listen, open_game, store_answers }
+import ./listening { FakeSpeaker, heading, listen, open_game, store_answers, store_marks }
 import ./speaker { Speaker }
 
 with test_tabs, Speaker = FakeSpeaker {}
@@ -9,6 +9,12 @@ with test_tabs, Speaker = FakeSpeaker {}
 fn side_a_report() -> BrowserTab {
   tab = open_game()
   store_answers(tab, 10)
+  tab
+}
+
+fn side_b_report() -> BrowserTab {
+  tab = open_game(address: "/?tape=1&side=b")
+  store_marks(tab, [1, 0, -19, 6, 16, -2, 0, 1])
   tab
 }
 
@@ -53,6 +59,27 @@ test "a take that's being heard again stops if its answer is erased" {
   expect heading(tab) == "First, learn “Velvet Parade”" and Speaker.stop.calls.size == 1
 }
 
+test "side B's takes are listed, and each can be heard again" {
+  tab = side_b_report()
+  expect tab.texts(css("tbody tr")) == [
+    "Take 1 17 beats 1 beat ahead Due at 21, marked 22 +6%",
+    "Take 2 15 beats Right on the beat Due at 21, marked 21 0%",
+    "Take 3 19 beats 19 beats behind Due at 24, marked 5 -100%",
+    "Take 4 20 beats 6 beats ahead Due at 26, marked 32 +30%",
+    "Take 5 12 beats 16 beats ahead Due at 16, marked 32 +133%",
+    "Take 6 16 beats 2 beats behind Due at 21, marked 19 -13%",
+    "Take 7 13 beats Right on the beat Due at 21, marked 21 0%",
+    "Take 8 12 beats 1 beat ahead Due at 17, marked 18 +8%",
+  ]
+  saved = tab.stored(:unsent, "shelf")
+  tab.click("Hear take 4")
+  heard = Speaker.play.calls[0].args.samples
+  expect is_uncovered(heard, 6, 26)
+  expect heard[26 * 17_454..] == band.perform(compose(1))[26 * 17_454..]
+  tab.press("right")
+  expect tab.is_visible("Stop take 4") and tab.stored(:unsent, "shelf") == saved
+}
+
 fn expect_two_lines_each(tab: BrowserTab, takes: Int) {
   for width in [320, 390, 760] {
     tab.resize(width, 700)
@@ -64,7 +91,8 @@ fn expect_two_lines_each(tab: BrowserTab, takes: Int) {
 }
 
 // This runs in Chromium.
-test "each of side A's takes fits two lines on a phone" {
+test "each take fits two lines on a phone" {
   set_time_limit(120s)
   expect_two_lines_each(side_a_report(), 10)
+  expect_two_lines_each(side_b_report(), 8)
 }

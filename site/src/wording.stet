@@ -1,6 +1,6 @@
 // Puts cuts and readings into words.
 import ./cut { Cut }
-import ./drift { Mark }
+import ./drift { Mark, Verdict }
 import ./heads { Habit, Head }
 import ./reading { Answer }
 
@@ -44,6 +44,14 @@ pub table headline(verdict: Habit?) -> Str {
   some(:slow)   => "The tune in your head runs slow"
   some(:phrase) => "The tune in your head jumps to the start of a phrase"
   none          => "The tune in your head is hard to pin down"
+}
+
+pub fn drift_headline(verdict: Verdict) -> Text {
+  match verdict {
+    :fast(percent) => "The tune in your head runs about {percent}% fast"
+    :slow(percent) => "The tune in your head runs about {percent}% slow"
+    else => headline(verdict.habit())
+  }
 }
 
 pub table advice(verdict: Habit?) -> Str {
