@@ -1,6 +1,7 @@
 // Splices the song and the announcer into the samples that the player hears.
 import ./babble { Babble }
 import ./cut { Beats, Cut, Gap, return_beats }
+import ./signal { soft_edges }
 import ./tune { song_beats }
 import ./voice
 
@@ -35,9 +36,13 @@ pub fn Master.record_until_silence(self, cut: Cut, babble: Babble) -> List<F32> 
 // can't hint at where the song was due.
 pub fn Master.record_from_mark(self, beat: Beats) -> List<F32> {
   claim result.size == min(2, 32 - beat) * @beat_size
-  claim every i in 0..result.size { identical(result[i], @samples[beat * @beat_size + i]) }
+  claim every i in 0..result.size {
+    identical(result[i], F32(soft_edges(i, result.size)) * @samples[beat * @beat_size + i])
+  }
 
-  @samples[beat * @beat_size..min(beat + mark_beats, song_beats) * @beat_size]
+  // A mark may be in the middle of a note, which would click without the soft edges.
+  size = min(mark_beats, song_beats - beat) * @beat_size
+  List.filled_by(size, i => F32(soft_edges(i, size)) * @samples[beat * @beat_size + i])
 }
 
 // The music that ends a take. On side B it's held back until the mark is confirmed.

@@ -34,7 +34,19 @@ line, polyline { vector-effect: non-scaling-stroke }
 }
 
 .flagged { position: relative }
-.flagged small { position: absolute; top: 100%; font-size: 0.8rem; font-weight: 700; white-space: nowrap }
+
+.flagged small {
+  position: absolute;
+  top: 100%;
+  left: clamp(var(--half-width), var(--at), 100% - var(--half-width));
+  translate: -50%;
+  font-size: 0.8rem;
+  font-weight: 700;
+  white-space: nowrap;
+}
+
+small.cut-in { --half-width: 2em }
+small.mark, .due-flag { --half-width: 5.5em }
 .before-cut { fill: var(--rule); opacity: 0.6 }
 line.cut-in { stroke: var(--announcer); stroke-width: 2 }
 small.cut-in, .due-flag { color: var(--announcer) }

@@ -62,11 +62,11 @@ pub view MarkComparison(song: Song, mark: Mark, playhead: F64?) {
   </div>
 }
 
-// A label that slides as its beat nears either edge, so that it stays within the picture.
+// A label that's centered on its beat, unless that would push it out of the picture.
 view Flag(beat: Int, children: view(), ...small) {
   percent = 100.0 * F64(beat) / F64(song_beats)
 
-  <small style.left="{percent}%" style.translate="{-percent}%" ...>children()</small>
+  <small style.--at="{percent}%" ...>children()</small>
 }
 
 // The take above the song, with a ribbon from the notes that came back to where they belong.

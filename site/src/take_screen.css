@@ -27,7 +27,7 @@
 .marks .wrong { background: var(--announcer) }
 .marks .off { background: var(--mark) }
 
-.slider { border-radius: 0.4rem; cursor: pointer; touch-action: none; user-select: none }
+.slider { border-radius: 0.4rem; outline-color: var(--mark); cursor: pointer; touch-action: none; user-select: none }
 
 /* The answers look like a tape deck's keys. */
 .choices { display: grid; grid-template-columns: repeat(3, minmax(0, 1fr)); gap: 0.5rem }

@@ -207,7 +207,13 @@ test "the mark steps from where he cut in to the song's end, and plays up to two
   expect tab.texts(css("small.mark")) == ["your mark, 7 beats in"]
   for (mark, end) in [(24, 26), (19, 21), (30, 32), (31, 32), (32, 32)] {
     step_mark_to(tab, mark)
-    expect Speaker.play.calls.last()?.args.samples == song[mark * beat..end * beat]
+    heard = Speaker.play.calls.last()?.args.samples else panic("the take has played")
+    expect heard.size == (end - mark) * beat
+    if heard.is_empty() { continue }
+
+    // It fades in over 3 ms and out over 30, so that even a held note doesn't click.
+    expect heard[0] == 0.0
+      and heard[96..heard.size - 960] == song[mark * beat + 96..end * beat - 960]
   }
 
   tab.press("right")
