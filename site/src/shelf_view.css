@@ -12,21 +12,27 @@ ul {
   list-style: none;
 }
 
-li { margin: 0 }
-
-/* Each link looks like the spine of a cassette's case. */
-a {
-  display: flex;
-  justify-content: space-between;
-  align-items: baseline;
-  padding: 0.55rem 0.8rem;
+/* Each tape looks like the spine of a cassette's case, with a link to each side. */
+li {
+  margin: 0;
+  padding: 0.45rem 0.3rem 0.3rem;
   border-left: 1rem solid;
   border-radius: 0.25rem;
   color: var(--ink);
   background: var(--rule);
+}
+
+.title { padding-inline: 0.5rem; color: #233a8c; font: italic 700 1.05rem var(--font-label) }
+
+a {
+  display: flex;
+  justify-content: space-between;
+  align-items: baseline;
+  padding: 0.4rem 0.5rem;
+  border-radius: 0.25rem;
+  color: inherit;
   text-decoration: none;
 }
 
 a:hover, a[aria-current] { background: var(--paper) }
-a span { color: #233a8c; font: italic 700 1.05rem var(--font-label) }
-a small { color: inherit }
+a small, a em { color: inherit; font-size: 0.8125rem }

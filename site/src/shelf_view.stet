@@ -1,22 +1,34 @@
 import widgets/dialog
+import ./drift
 import ./game
 import ./reading
 import ./shelf { ShelvedTape }
+import ./song { SongNumber }
+import ./tape { Side, TapeSide }
 import ./wording
 
 pub view ShelfView() {
-  finished = game.shelved.finished_tapes(:a)
+  (a_sides, b_sides) = (game.shelved.finished_tapes(:a), game.shelved.finished_tapes(:b))
 
   <section class="shelf dark" aria-label="Your shelf">
     <header>
       <h2>"Your shelf"</h2>
       <button class="ghost small" on.click={await clear_if_sure()}>"Clear the shelf"</button>
     </header>
-    if finished.size > 1 {
-      verdict = reading.verdict(finished.flat_map(tape => tape.answers))
-      <p>"Over {finished.size} finished tapes, {wording.headline(verdict).lower_ascii()}."</p>
-    } else {
-      <p>"One tape is only a hint. Finish two or more, and they'll be read together here."</p>
+    if a_sides.size > 1 {
+      verdict = reading.verdict(a_sides.flat_map(tape => tape.answers))
+      <Pooled side={:a} count={a_sides.size} headline={wording.headline(verdict)}/>
+    }
+
+    if b_sides.size > 1 {
+      verdict = drift.verdict(b_sides.flat_map(tape => tape.marks))
+      <Pooled side={:b} count={b_sides.size} headline={wording.drift_headline(verdict)}/>
+    }
+
+    if a_sides.size <= 1 and b_sides.size <= 1 {
+      <p>
+        "One tape is only a hint. Finish the same side of two or more, and they'll be read together here."
+      </p>
     }
     <ul>
       for number, tape in game.shelved.tapes { <Spine number={number} tape={tape}/> }
@@ -24,27 +36,44 @@ pub view ShelfView() {
   </section>
 }
 
-view Spine(number: Int, tape: ShelvedTape) {
-  score = "{reading.score(tape.answers)} of {tape.answers.size}"
+view Pooled(side: Side, count: Int, headline: Str) {
+  <p>
+    <strong>"Side {side.label}. "</strong>
+    <span>"Over {count} finished tapes, {headline.lower_ascii()}."</span>
+  </p>
+}
 
-  <li>
-    <a
-      href="?tape={number}"
-      aria-current={if number == game.tape.song.number { "page" }}
-      style.border-color="hsl({number * 47 % 360} 55% 52%)"
-    >
-      <span>{tape.title}</span>
-      <small>
-        if tape.is_finished(:a) { {score} } else { "{score} so far" }
-      </small>
-    </a>
+view Spine(number: SongNumber, tape: ShelvedTape) {
+  <li style.border-color="hsl({number * 47 % 360} 55% 52%)">
+    <span class="title">{tape.title}</span>
+    for side in Side.all {
+      shelved = TapeSide { number, side }
+      <a href={game.address_of(shelved)} aria-current={if shelved == game.loaded { "page" }}>
+        <span><span class="sr-only">"{tape.title}, "</span>"Side {side.label} "</span>
+        if tape.takes_done(side) == 0 {
+          <em>"Not begun"</em>
+        } else {
+          <small>{standing(tape, side)}</small>
+        }
+      </a>
+    }
   </li>
+}
+
+fn standing(tape: ShelvedTape, side: Side) -> Text {
+  score = "{reading.score(tape.answers)} of {tape.answers.size}"
+  match (side, tape.is_finished(side)) {
+    (:a, true) => score
+    (:a, false) => "{score} so far"
+    (:b, true) => wording.describe_verdict(drift.verdict(tape.marks))
+    (:b, false) => "{tape.marks.size} of {side.takes} marked"
+  }
 }
 
 fn clear_if_sure() {
   is_sure = await dialog.confirm(
     "Clear the shelf?",
-    detail: "Your answers to every tape will be erased.",
+    detail: "Your answers on both sides of every tape will be erased.",
     accept: "Erase them",
     is_destructive: true,
   )

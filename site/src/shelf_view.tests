@@ -2,8 +2,9 @@ import json
 import test_tabs { BrowserTab, css, wait }
 import ./listening {
   FakeSpeaker, answer_takes, confirm_at, start_b_take, step_mark_to, wait_for_silence, finish_tape,
-  heading, listen, open_game, store_answers, wait_for_return,
+  heading, listen, open_game, store_answers, store_shelf, wait_for_return,
 }
+import ./cut { Gap }
 import ./drift { Mark }
 import ./heads { Head }
 import ./reading { Answer }
@@ -77,7 +78,7 @@ test "changing the tape in the middle of a take silences it" {
   tab = open_game(address: "/?tape=2")
   tab.click("Start taping")
   stops = Speaker.stop.calls.size
-  tab.click(css(".shelf a"))
+  tab.click(css(".shelf a", showing: "Side A"))
   expect heading(tab) == "First, learn “Velvet Parade”" and Speaker.stop.calls.size == stops + 1
 }
 
@@ -90,7 +91,7 @@ test "a finished tape can be shared, left for a new one and opened again" {
   tab.click("Tape a new song")
   expect tab.is_visible("Start taping") and tab.address() != "/?tape=1"
   expect tab.texts(css(".shelf small")) == ["10 of 10"]
-  tab.click(css(".shelf a"))
+  tab.click(css(".shelf a", showing: "Side A"))
   expect heading(tab) == "The tune in your head keeps time"
 }
 
@@ -105,6 +106,51 @@ test "finished tapes are read together" {
   tab = open_game()
   tab.store(:unsent, "shelf", json.encode(saved))
   expect tab.is_visible("Over 2 finished tapes, the tune in your head runs slow.")
+}
+
+test "finished B sides are pooled, apart from unfinished ones and from any A side" {
+  var saved = Shelf {}
+  for i, gap in Tape(1).b_gaps {
+    saved.record_mark(1, "One", i, Mark { gap, beat: gap.returns })
+  }
+
+  tab = open_game()
+  store_shelf(tab, saved)
+  expect tab.has_text(css(".shelf p"), "only a hint") and tab.count(css(".shelf p")) == 1
+
+  // The drifts are 7, 7, 8, 8, 10, 11, 13 and 14.
+  for i, (talk, ahead) in [(14, 1), (15, 1), (12, 1), (13, 1), (20, 2), (18, 2), (16, 2), (14, 2)] {
+    gap = Gap { leaves: 4, returns: 4 + talk }
+    saved.record_mark(2, "Two", i, Mark { gap, beat: gap.returns + ahead })
+  }
+
+  store_shelf(tab, saved)
+  pooled = "Side B. Over 2 finished tapes, the tune in your head runs about 4% fast."
+  expect tab.texts(css(".shelf p")) == [pooled]
+
+  for i, gap in Tape(3).b_gaps[..7] { saved.record_mark(3, "Three", i, Mark { gap, beat: 31 }) }
+  for (number, title) in [(2, "Two"), (4, "Four")] {
+    for i, cut in Tape(number).cuts {
+      saved.record(number, title, i, Answer { cut, said: cut.outcome() })
+    }
+  }
+
+  store_shelf(tab, saved)
+  expect tab.texts(css(".shelf p"))
+    == ["Side A. Over 2 finished tapes, the tune in your head keeps time.", pooled]
+  expect tab.texts(css(".shelf a")) == [
+    "One, Side A Not begun",
+    "One, Side B Keeps time",
+    "Two, Side A 10 of 10",
+    "Two, Side B About 9% fast",
+    "Three, Side A Not begun",
+    "Three, Side B 7 of 8 marked",
+    "Four, Side A 10 of 10",
+    "Four, Side B Not begun",
+  ]
+  tab.click("Three, Side B 7 of 8 marked")
+  expect tab.address() == "/?tape=3&side=b" and tab.is_visible("Go on with take 8")
+  expect tab.texts(css(".shelf [aria-current] small")) == ["7 of 8 marked"]
 }
 
 test "whatever the game saves is in the one area that outlasts a crash" {

@@ -54,6 +54,16 @@ pub fn drift_headline(verdict: Verdict) -> Text {
   }
 }
 
+pub fn describe_verdict(verdict: Verdict) -> Text {
+  match verdict {
+    :phrase => "Jumps to a phrase"
+    :scattered => "Hard to pin down"
+    :steady => "Keeps time"
+    :fast(percent) => "About {percent}% fast"
+    :slow(percent) => "About {percent}% slow"
+  }
+}
+
 pub table advice(verdict: Habit?) -> Str {
   some(:steady) => "He can talk all he likes. You and the song tend to come out together."
   some(:fast)   => "You get there before the song does. Try giving the long notes their full length."
