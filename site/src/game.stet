@@ -23,11 +23,16 @@ pub type Progress = stopped | lead_in | talking | returned | marking
 // Only the :unsent area outlasts a crash. A shelf that an earlier version kept in :local stands in
 // until the first save there.
 live earlier_saved = storage.slot("shelf", Shelf {})
-live saved = storage.slot("shelf", @earlier_saved.value, area: :unsent)
+
+live saved =
+  storage.slot("shelf", @earlier_saved.value, area: :unsent, on.outside_change: pick_again())
+
 pub live shelved = @saved.value
 
 // The address says which side of which tape is in the deck. If it doesn't, the game picks one.
-var picked: TapeSide = @shelved.unfinished() else new_song()
+var spare = new_song()
+var picked: TapeSide = @shelved.unfinished() else @spare
+var picked_at = if named_in_address() is none { some(Clock.now()) } else { none }
 pub live loaded = named_in_address() else @picked
 live number = @loaded.number
 pub live side = @loaded.side
@@ -164,7 +169,9 @@ pub fn confirm_mark() {
   @saved.change(it => it.record_mark(song.number, song.title, index, given))
 
   // The shelf refuses a mark if another tab has just erased the earlier ones.
-  if @confirmed is some(mark) { deck.play(:comeback, @master.record_comeback(mark.gap), @beat_size) }
+  if @confirmed is some(mark) {
+    deck.play(:comeback, @master.record_comeback(mark.gap), @beat_size)
+  }
 }
 
 pub fn new_tape() { router.push(address_of(new_song())) }
@@ -177,6 +184,16 @@ pub fn clear_shelf() {
   stop_taping()
   @earlier_saved.set(Shelf {})
   @saved.set(Shelf {})
+}
+
+// After a crash, the latest answers come back a moment after the page opens and the game has
+// picked. That looks just like another tab's save, so it counts only early on, while the deck is
+// untouched.
+fn pick_again() {
+  is_early = Clock.now() < (@picked_at else return) + 10s
+  if not is_early or @loaded != @picked or @is_taping or deck.track is not none { return }
+  @picked = @shelved.unfinished() else @spare
+  router.replace(address_of(@picked))
 }
 
 task load_tape {

@@ -1,6 +1,9 @@
+import json
 import test_tabs { css, wait }
 import ./composer { compose }
-import ./listening { FakeSpeaker, heading, listen, open_game, store_answers }
+import ./listening {
+  FakeSpeaker, confirm_at, heading, listen, open_game, store_answers, store_marks,
+}
 import ./speaker { Speaker }
 
 with test_tabs, Speaker = FakeSpeaker {}
@@ -57,4 +60,64 @@ test "on side B there's silence when he stops, and the number keys answer nothin
   wait(10s)
   expect Speaker.play.calls.size == 1 and tab.stored(:unsent, "shelf") is none
   expect Speaker.play.calls[0].args.samples[..4 * 17_454] == band.perform(compose(1))[..4 * 17_454]
+}
+
+// The shelf as the page wrote it before side B. Each answer is "carried on".
+fn old_shelf(tapes: [(SongNumber, Size)]) -> Text {
+  entries = tapes.map(((number, takes)) => {
+    given = Tape(number).cuts[..takes].map(cut => json.fill(`{"cut":?,"said":"faithful"}`, cut))
+    `[` + "{number}" + `,{"title":"Old","answers":[` + given.join(",") + `]}]`
+  })
+
+  `{"tapes":[` + entries.join(",") + `]}`
+}
+
+test "an old shelf loses nothing, and the bare address reopens the side that was answered last" {
+  set_time_limit(120s)
+  tab = open_game()
+  tab.store(:unsent, "shelf", old_shelf([(1, 10), (2, 1)]))
+  tab.visit("/")
+  expect tab.address() == "/?tape=2" and tab.is_visible("Go on with take 2")
+  tab.visit("/?tape=1")
+  tab.set_frame_rate(4)
+  report = tab.texts(css(".summary, tbody"))
+  expect tab.texts(css(".score")) == ["2 of 10 right"]
+  tab.click("Flip the tape")
+  for start in ["Start taping", "Next take", "Next take"] {
+    tab.click(start)
+    confirm_at(tab, 7)
+  }
+
+  tab.close()
+  again = open_game(address: each("/", "/?side=a"))
+  expect again.address() == "/?tape=1&side=b" and again.is_visible("Go on with take 4")
+  again.click("Flip the tape")
+  expect again.texts(css(".summary, tbody")) == report
+  expect again.texts(css(".shelf small")) == ["2 of 10", "3 of 8 marked", "0 of 1 so far"]
+}
+
+test "the bare address follows answers that come back just after the page opens" {
+  tab = open_game()
+  tab.store(:unsent, "shelf", old_shelf([(2, 1)]))
+  tab.visit("/")
+  store_marks(tab, [0, 0, 0])
+  expect tab.address() == "/?tape=1&side=b" and tab.is_visible("Go on with take 4")
+  store_marks(tab, List.filled(8, 0))
+  expect not tab.address().starts_with("/?tape=1&") and tab.is_visible("Start taping")
+}
+
+test "but no save takes away a tape that was named, chosen, played or looked at for a while" {
+  (address, button, pause) = each<(Str, Str?, Duration)>(
+    ("/?tape=2", none, 0s),
+    ("/", some("Flip the tape"), 0s),
+    ("/", some("Play the song"), 0s),
+    ("/", some("Start taping"), 0s),
+    ("/", none, 11s),
+  )
+  tab = open_game(address: address)
+  if button is some(label) { tab.click(label) }
+  wait(pause)
+  before = tab.address()
+  store_marks(tab, [0])
+  expect tab.address() == before
 }

@@ -18,16 +18,15 @@ function preparePage() {
   };
   window.sleep = (seconds) => new Promise((resolve) => setTimeout(resolve, 1000 * seconds));
   window.readShelf = () => document.querySelector(".shelf small")?.textContent;
-}
-
-async function answerThreeTakes() {
-  async function press(label) {
+  window.press = async (label) => {
     const button = () =>
       [...document.querySelectorAll("button:enabled")].find((it) => it.textContent.includes(label));
     while (!button()) await sleep(0.05);
     button().click();
-  }
+  };
+}
 
+async function answerThreeTakes() {
   for (const start of ["Start taping", "Next take", "Next take"]) {
     await press(start);
     await press("Carried on");
@@ -41,8 +40,31 @@ async function comeBack() {
   return readShelf();
 }
 
+async function markThreeTakes() {
+  await press("Flip the tape");
+  for (const start of ["Start taping", "Next take", "Next take"]) {
+    await press(start);
+    await press("A beat later");
+    await press("Confirm");
+  }
+  await sleep(4);
+}
+
+async function readOffer() {
+  await sleep(4);
+  const labels = [...document.querySelectorAll(".controls button")].map((it) => it.textContent);
+  return [location.search, labels.find((label) => /take|taping/.test(label))];
+}
+
 await withProfile(async (visit) => {
   assert.equal(await visit("/?tape=1", preparePage, answerThreeTakes), "1 of 3 so far");
   const shelf = await visit("/?tape=1", preparePage, comeBack);
   assert.equal(shelf, "1 of 3 so far", `after a crash the shelf has every answer, not "${shelf}"`);
+});
+
+// The page picks its tape as it opens, which is before the crash's losses have been put back.
+await withProfile(async (visit) => {
+  await visit("/?tape=1", preparePage, markThreeTakes);
+  const offer = await visit("/", preparePage, readOffer);
+  assert.deepEqual(offer, ["?tape=1&side=b", "Go on with take 4"]);
 });
