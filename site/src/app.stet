@@ -17,7 +17,9 @@ with Speaker = WebAudio {}
 claim before deck.play(track, samples, _) {
   match track {
     :interrupted => any Master.record_take returned recorded { identical(recorded, samples) }
-    :until_silence => any Master.record_until_silence returned recorded { identical(recorded, samples) }
+    :until_silence => any Master.record_until_silence returned recorded {
+      identical(recorded, samples)
+    }
     :from_mark(_) => any Master.record_from_mark returned recorded { identical(recorded, samples) }
     :comeback => any Master.record_comeback returned recorded { identical(recorded, samples) }
     :uncovered => any Master.record_uncovered returned recorded { identical(recorded, samples) }
@@ -40,7 +42,7 @@ view Page() {
     class="light"
     on.keydown={
       if game.progress == :marking {
-        if @keys.press(event, step_keys) is some(step) { game.step_mark(step) }
+        if @keys.press(event, step_keys()) is some(step) { game.step_mark(step) }
       } else if @keys.press(event, answer_keys) is some(outcome) {
         game.say(outcome)
       }

@@ -4,7 +4,14 @@ import ./speaker { Speaker }
 
 // Side A's take is `interrupted`. Side B's plays `until_silence`, then `from_mark` at each move of
 // the mark, and last its `comeback`.
-pub type Track = song | phrase(Int) | interrupted | until_silence | from_mark(Int) | comeback | uncovered
+pub type Track =
+  | song
+  | phrase(Int)
+  | interrupted
+  | until_silence
+  | from_mark(Int)
+  | comeback
+  | uncovered
 
 // The latest track. It and its beat stay as they were when the deck stopped.
 pub var track: Track? = none

@@ -2,6 +2,7 @@
 import json { Json }
 import ./cut { Beats, Gap }
 import ./heads { Habit }
+import ./tape { Tape }
 import ./tune { beats_per_phrase }
 
 // In points of drift.
@@ -51,6 +52,11 @@ fn dropped_count(marks: [Mark]) -> Size { marks.size / 4 }
 
 // The middle half of the drifts, from the lowest to the highest.
 fn kept_drifts(marks: [Mark]) -> List<Int> {
+  claim result.size == marks.size - 2 * (marks.size / 4)
+  claim every i in 1..result.size { result[i - 1] <= result[i] }
+  claim if marks.all(mark => mark.beat >= mark.gap.returns) { result.all(it => it >= 0) }
+  claim if marks.all(mark => mark.beat <= mark.gap.returns) { result.all(it => it <= 0) }
+
   drifts = marks.map(mark => mark.drift()).sorted()
   drifts[dropped_count(marks)..drifts.size - dropped_count(marks)]
 }
@@ -83,7 +89,9 @@ pub fn Verdict.habit(self) -> Habit? {
 pub fn verdict(marks: [Mark]) -> Verdict {
   require marks.size > 0
 
-  // Right marks keep time, unless three quarters of the takes were due on a phrase. No tape's are.
+  claim (result == :phrase) == (4 * marks.count(mark => mark.beat % 8 == 0) >= 3 * marks.size)
+
+  // Right marks keep time, unless three quarters of the takes were due on a phrase.
   claim if marks.all(mark => mark.beat == mark.gap.returns) {
     result == :steady or 4 * marks.count(mark => mark.gap.returns % 8 == 0) >= 3 * marks.size
   }
@@ -97,6 +105,16 @@ pub fn verdict(marks: [Mark]) -> Verdict {
 }
 
 fn judge(kept: [Int]) -> Verdict {
+  require kept.size > 0
+  spec span = kept[kept.size - 1] - kept[0]
+  claim match result {
+    :phrase => false
+    :scattered => span > 15
+    :steady => span <= 15 and -7 * kept.size < 2 * kept.sum() < 7 * kept.size
+    :fast(percent) => span <= 15 and percent > 3 and rounds_to(kept.sum(), kept.size, percent)
+    :slow(percent) => span <= 15 and percent > 3 and rounds_to(kept.sum(), kept.size, -percent)
+  }
+
   if kept[kept.size - 1] - kept[0] > widest_span { return :scattered }
   mean = divide_rounding(kept.sum(), kept.size)
   if mean > steady_limit {
@@ -106,4 +124,11 @@ fn judge(kept: [Int]) -> Verdict {
   } else {
     :steady
   }
+}
+
+// No tape has so many takes due on a phrase that right marks could be taken for jumps.
+pub proof fn right_marks_keep_time(tape: Tape, marks: [Mark]) {
+  require marks.map(mark => mark.gap) == tape.b_gaps
+  require marks.all(mark => mark.beat == mark.gap.returns)
+  claim verdict(marks) == :steady
 }

@@ -29,11 +29,7 @@ pub view LearnScreen() {
     <SongButton class.primary={not @has_listened}/>
     <button class.primary={@has_listened} on.click={game.go_on()}>
       <Icon name={icons.cassette_tape}/>
-      if game.takes_done == 0 {
-        "Start taping"
-      } else {
-        "Go on with take {game.takes_done + 1}"
-      }
+      if game.takes_done == 0 { "Start taping" } else { "Go on with take {game.takes_done + 1}" }
     </button>
     <button on.click={game.new_tape()}><Icon name={icons.radio}/>"Try another song"</button>
     <FlipButton/>

@@ -100,7 +100,9 @@ pub fn wait_for_silence(tab: BrowserTab) { wait_until_enabled(tab, "A beat later
 pub fn step_mark_to(tab: BrowserTab, beat: Int) {
   if marked_beat(tab) is none { tab.press("right") }
   steps = beat - (marked_beat(tab) else panic("a step makes a mark"))
-  for _ in 0..steps.abs() { tab.press(if steps < 0 { "left" } else { "right" }) }
+  for _ in 0..steps.abs() {
+    tab.press(if steps < 0 { "left" } else { "right" })
+  }
 }
 
 pub fn confirm_at(tab: BrowserTab, beat: Int) {

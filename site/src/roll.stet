@@ -39,7 +39,9 @@ pub view MarkRoll(song: Song, leaves: Int, mark: Int?, playhead: F64?) {
       if mark is some(beat) { <line class="mark" x1={beat} x2={beat} y2={height}/> }
     </Lane>
     <Flag class="cut-in" beat={leaves}>"he cut in"</Flag>
-    if mark is some(beat) { <Flag class="mark" beat={beat}>"your mark, {beat} beats in"</Flag> }
+    if mark is some(beat) {
+      <Flag class="mark" beat={beat}>"your mark, {beat} beats in"</Flag>
+    }
   </div>
 }
 
@@ -48,7 +50,11 @@ pub view MarkComparison(song: Song, mark: Mark, playhead: F64?) {
   Gap { leaves, returns } = mark.gap
 
   <div class="flagged">
-    <Lane beats={song_beats} label="The song, with {mark.gap.length()} beats covered" playhead={playhead}>
+    <Lane
+      beats={song_beats}
+      label="The song, with {mark.gap.length()} beats covered"
+      playhead={playhead}
+    >
       <rect class="covered" x={leaves} width={returns - leaves} height={height}/>
       <Phrases/>
       <Notes song={song} from={0} to={leaves} playhead={playhead}/>

@@ -16,11 +16,14 @@ pub const answer_keys: List<Command<Outcome>> = [
   Command { id: Outcome.ahead, label: Outcome.ahead.label, keys: "3" },
 ]
 
-// Each id is the beats that it moves the mark by.
-pub const step_keys: List<Command<Int>> = [
-  Command { id: -1, label: "A beat earlier", keys: "left" },
-  Command { id: 1, label: "A beat later", keys: "right" },
-]
+// Each id is the beats that it moves the mark by. In a constant, these keys' names can't be proved
+// valid.
+pub fn step_keys() -> List<Command<Int>> {
+  [
+    Command { id: -1, label: "A beat earlier", keys: "left" },
+    Command { id: 1, label: "A beat later", keys: "right" },
+  ]
+}
 
 pub view TakeScreen() {
   <div class="counter">
@@ -94,7 +97,7 @@ view Question() {
     match game.side {
       :a => for command in answer_keys key command.id { <Choice command={command}/> }
       :b => {
-        for command in step_keys key command.id { <Step command={command}/> }
+        for command in step_keys() key command.id { <Step command={command}/> }
         <button class="confirm" disabled={game.marked_beat is none} on.click={game.confirm_mark()}>
           <strong><Icon name={icons.check}/>"Confirm"</strong>
         </button>

@@ -34,7 +34,9 @@ pub table Side | label: Str | takes: Int {
 
 pub Side is Json
 
-pub fn Side.other(self) -> Side { if self == :a { :b } else { :a } }
+pub fn Side.other(self) -> Side {
+  if self == :a { :b } else { :a }
+}
 
 pub data TapeSide { number: SongNumber, side: Side }
 pub TapeSide is Json
@@ -100,8 +102,12 @@ fn Rung.suits(self, gap: Gap) -> Bool {
 }
 
 fn deal_side_b(number: SongNumber, gaps: [Gap]) -> List<Gap> {
+  claim result.size == marks_per_tape and suit_side_b(gaps, result)
+
   var rng = random.stream(number, 2), dealt = List<Gap>()
-  for _ in 0..marks_per_tape {
+  for i in 0..marks_per_tape {
+    invariant dealt.size == i and suit_side_b(gaps, dealt)
+
     choices = next_b_gaps(gaps, dealt)
     dealt.push(choices[rng.below(choices.size)])
   }
@@ -109,9 +115,26 @@ fn deal_side_b(number: SongNumber, gaps: [Gap]) -> List<Gap> {
   dealt
 }
 
+spec fn suit_side_b(gaps: [Gap], dealt: [Gap]) -> Bool {
+  dealt.count(gap => gap.returns % 8 == 0) <= most_due_on_phrase
+    and every gap in dealt { gaps.has(gap) and gap.length() >= shortest_b_talk }
+    and every later in 0..dealt.size {
+      every earlier in 0..later { dealt[earlier] != dealt[later] }
+    }
+}
+
 // The player sees where he cut in, and a late cut leaves room for only one or two long gaps. That
 // would give away where the song was due, so he cuts in only where several are still open.
 fn next_b_gaps(gaps: [Gap], dealt: [Gap]) -> List<Gap> {
+  claim every gap in result {
+    gaps.has(gap)
+      and gap.length() >= shortest_b_talk
+      and not dealt.has(gap)
+      and (not gap.ends_on_phrase() or dealt.count(it => it.returns % 8 == 0) < most_due_on_phrase)
+  }
+
+  claim every gap in result { result.count(other => other.leaves == gap.leaves) >= 4 }
+
   may_end_on_phrase = dealt.count(gap => gap.ends_on_phrase()) < most_due_on_phrase
   open = gaps.filter(gap => {
     gap.length() >= shortest_b_talk

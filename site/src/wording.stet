@@ -36,7 +36,9 @@ pub fn describe_mark(mark: Mark) -> Text {
   }
 }
 
-pub fn describe_drift(drift: Int) -> Text { if drift > 0 { "+{drift}%" } else { "{drift}%" } }
+pub fn describe_drift(drift: Int) -> Text {
+  if drift > 0 { "+{drift}%" } else { "{drift}%" }
+}
 
 pub table headline(verdict: Habit?) -> Str {
   some(:steady) => "The tune in your head keeps time"
