@@ -1,4 +1,4 @@
-# Mistakes that once got past the tests and proofs, for plant_mistakes.py.
+# Mistakes that once got past the tests and proofs, or easily could, for plant_mistakes.py.
 #
 #   * a title    @ a file in site/src    - text to replace    + its replacement
 #   $ a check that has to fail
@@ -44,12 +44,14 @@ $ stet test site/src/take_screen.tests --only "no stretch"
 
 * cover: the game mixes the song into a recorded take
 @ game.stet
--   deck.play(:interrupted, @master.record_take(@cut, new_babble()), @beat_size)
-+   var samples = @master.record_take(@cut, new_babble())
-+   for i in @cut.gap.leaves * @beat_size..@cut.due() * @beat_size {
-+     samples[i] += 0.3 * @master.samples[i]
-+   }
-+   deck.play(:interrupted, samples, @beat_size)
+-     :a => deck.play(:interrupted, @master.record_take(@cut, new_babble()), @beat_size)
++     :a => {
++       var samples = @master.record_take(@cut, new_babble())
++       for i in @cut.gap.leaves * @beat_size..@cut.due() * @beat_size {
++         samples[i] += 0.3 * @master.samples[i]
++       }
++       deck.play(:interrupted, samples, @beat_size)
++     }
 $ stet prove
 $ stet test site/src/take_screen.tests --only "no stretch"
 
@@ -221,10 +223,10 @@ $ stet build && SITE=site/tmp/site site/test/speaker.mjs
 
 * shelf: a new tape wipes a long shelf
 @ game.stet
-- pub fn new_tape() { router.push("?tape={random_number()}") }
+- pub fn new_tape() { router.push(address_of(new_song())) }
 + pub fn new_tape() {
 +   if @shelved.tapes.size > 50 { @saved.set(Shelf {}) }
-+   router.push("?tape={random_number()}")
++   router.push(address_of(new_song()))
 + }
 $ stet prove
 
@@ -236,8 +238,8 @@ $ stet prove
 
 * shelf: a finished tape is picked up again
 @ shelf.stet
-- .is_finished() { none } else { number }
-+ .answers.is_empty() { none } else { number }
+- .is_finished(last.side) { none } else { last }
++ .answers.is_empty() { none } else { last }
 $ stet test site/src/shelf.tests
 
 * report: a long shelf never gets a habit
@@ -245,3 +247,34 @@ $ stet test site/src/shelf.tests
 - 2 * long_takes and stands_out(habit, answers)
 + 2 * long_takes and long_takes < 99 and stands_out(habit, answers)
 $ stet prove verdict
+
+* side B: the reels stop where the song was due
+@ boombox.stet
+- game.progress is :talking | :marking
++ game.progress is :talking
+$ stet build && SITE=site/tmp/site site/test/marking.mjs
+
+* side B: he cuts in so late that only one place can be due
+@ tape.stet
+- const fewest_possible_dues = 4
++ const fewest_possible_dues = 1
+$ stet prove site/src/tape.stet
+$ stet test site/src/tape.tests --only "where he cuts in"
+
+* side B: a mark at the song's end is given to Web Audio
+@ speaker.stet
+-   if samples.is_empty() { return true }
++   if samples.size < 0 { return true }
+$ stet build && SITE=site/tmp/site site/test/marking.mjs
+
+* side B: an answer on side A erases the marks
+@ shelf.stet
+- answers: answers + [answer], marks: @marks_on(number) }
++ answers: answers + [answer] }
+$ stet prove site/src/shelf.stet
+
+* side B: the bare address doesn't wait for what a crash took
+@ game.stet
+- (@picked_at else return) + 10s
++ (@picked_at else return) + 0s
+$ stet test site/src/game.tests --only "come back"

@@ -1,7 +1,9 @@
 import test_tabs { css, role, wait }
 import ./band
 import ./composer { compose }
-import ./listening { FakeSpeaker, answer_takes, heading, listen, open_game }
+import ./listening {
+  FakeSpeaker, answer_takes, heading, listen, open_game, start_b_take, wait_for_silence,
+}
 
 test "the song plays to its end, with one note lit at a time"
     with test_tabs, Speaker = FakeSpeaker {} {
@@ -57,6 +59,13 @@ test "a damaged shelf is ignored" with test_tabs, Speaker = FakeSpeaker {} {
 test "clicking at random breaks nothing" with test_tabs, Speaker = FakeSpeaker {} {
   set_time_limit(120s)
   open_game().run_random_steps(30)
+}
+
+test "nor does it on side B, once there's a mark to move" with test_tabs, Speaker = FakeSpeaker {} {
+  set_time_limit(120s)
+  tab = start_b_take(8)
+  wait_for_silence(tab)
+  tab.run_random_steps(30)
 }
 
 // This runs in Chromium, with the real speaker.
