@@ -90,6 +90,7 @@ pub fn verdict(marks: [Mark]) -> Verdict {
   require marks.size > 0
 
   claim (result == :phrase) == (4 * marks.count(mark => mark.beat % 8 == 0) >= 3 * marks.size)
+  claim result == :phrase or result == judge(kept_drifts(marks))
 
   // Right marks keep time, unless three quarters of the takes were due on a phrase.
   claim if marks.all(mark => mark.beat == mark.gap.returns) {
