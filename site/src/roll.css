@@ -34,6 +34,7 @@ line, polyline { vector-effect: non-scaling-stroke }
 }
 
 .flagged { position: relative }
+.flagged .lane { overflow: visible }
 
 .flagged small {
   position: absolute;
