@@ -13,6 +13,11 @@ text { text-anchor: middle }
 .cone { fill: #2b2942; stroke: #403d5c; stroke-width: 3 }
 .cap { fill: #8d8ba0 }
 
+.wheel { fill: #3b3857 }
+
+/* On a screen 320 pixels wide, this makes the digits 13 pixels high. */
+.digits { fill: var(--paper); font: 700 40px Arial, "Liberation Sans", sans-serif }
+
 .dial { stroke: var(--lamp); stroke-width: 8; stroke-dasharray: 1.5 7.3; opacity: 0.6 }
 .frequency { fill: var(--lamp); font-size: 12px }
 .needle { fill: #ff6647 }

@@ -1,6 +1,7 @@
 import ./deck
 import ./game
 import ./song { Song }
+import ./wording
 
 pub view Boombox(song: Song) {
   is_on_air = game.progress == :talking
@@ -29,24 +30,37 @@ pub view Boombox(song: Song) {
       }
       <path class="feet" d="M60 296 h70 M510 296 h70"/>
       <rect class="case" x="8" y="62" width="624" height="232" rx="18"/>
+      <TapeCounter beat={game.counted_beat}/>
       <Tuner station={song.number % 40}/>
       <Loudspeaker x={108}/>
       <Loudspeaker x={532}/>
       <Cassette song={song} turn={if hides_turns { 0.0 } else { deck.beat * 50.0 }}/>
     </svg>
+    // A screen reader doesn't look inside the picture.
+    <p class="sr-only">"Tape counter: {wording.describe_place(game.counted_beat)}"</p>
     if is_on_air {
       <div class="bubble" aria-hidden="true"><p>{game.words_so_far()}</p></div>
     }
   </div>
 }
 
+view TapeCounter(beat: Int?) {
+  <g class="tape-counter">
+    <rect class="recess" x="26" y="71" width="76" height="46" rx="7"/>
+    for x in [31, 65] {
+      <rect class="wheel" x={x} y="75" width="32" height="38" rx="3"/>
+    }
+    <text class="digits" x="47 81" y="108">{beat?.zero_pad(2) else "--"}</text>
+  </g>
+}
+
 view Tuner(station: Int) {
-  <rect class="recess" x="26" y="76" width="588" height="36" rx="7"/>
-  <path class="dial" d="M50 103 H500"/>
+  <rect class="recess" x="112" y="76" width="502" height="36" rx="7"/>
+  <path class="dial" d="M134 103 H502"/>
   for i in 0..6 {
-    <text class="frequency" x={55 + i * 88} y="93">"{88 + i * 4}"</text>
+    <text class="frequency" x={138 + i * 72} y="93">"{88 + i * 4}"</text>
   }
-  <rect class="needle" x={70 + station * 10} y="79" width="3" height="30"/>
+  <rect class="needle" x={154 + station * 8} y="79" width="3" height="30"/>
   <rect class="lamp" x="526" y="82" width="80" height="24" rx="4"/>
   <text class="lamp-words" x="566" y="99">"ON AIR"</text>
 }

@@ -3,6 +3,7 @@ import router
 import storage
 import ./babble { Babble }
 import ./band
+import ./counter
 import ./cut { Outcome }
 import ./deck
 import ./drift { Mark }
@@ -92,6 +93,15 @@ pub live take_beat = match deck.track {
   some(:interrupted | :uncovered) if deck.is_playing => some(deck.beat)
   some(:comeback) if deck.is_playing => some(F64(@cut.due()) + deck.beat)
   else => none
+}
+
+live is_answered = @take_index < @takes_done
+
+// The number on the tape counter, if it has one to give.
+pub live counted_beat: Int? = match deck.track {
+  some(:from_mark(beat)) if not deck.is_playing => beat
+  some(track) => counter.reading(track, @cut, deck.beat.floor().to_int_clamped(), @is_answered)
+  none => none
 }
 
 pub fn play_song() { deck.play(:song, @master.samples, @beat_size) }

@@ -115,3 +115,5 @@ pub fn marked_beat(tab: BrowserTab) -> Int? {
   if tab.count(css("line.mark")) == 0 { return none }
   (try tab.attribute(css("line.mark"), "x1")).to_int()
 }
+
+pub fn counter_digits(tab: BrowserTab) -> Text { tab.texts(css(".digits")).join(" ") }

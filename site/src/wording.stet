@@ -36,6 +36,10 @@ pub fn describe_mark(mark: Mark) -> Text {
   }
 }
 
+pub fn describe_place(beat: Int?) -> Text {
+  if beat is some(beats) { "{beats.with_noun("beat", "beats")} in" } else { "no reading" }
+}
+
 pub fn describe_drift(drift: Int) -> Text {
   if drift > 0 { "+{drift}%" } else { "{drift}%" }
 }

@@ -9,9 +9,10 @@ import { extname, join } from "node:path";
 const types = { ".html": "text/html", ".js": "text/javascript", ".css": "text/css" };
 
 // Runs `prepare` in the page before its own code and `play` once it has loaded, and returns what
-// `play` does. Both are sent as text, so they can't use the script's other names.
-export const runInPage = (address, prepare, play) =>
-  withProfile((visit) => visit(address, prepare, play));
+// `play` does. Both are sent as text, so they can't use the script's other names. A `phone`
+// gives the width of its screen.
+export const runInPage = (address, prepare, play, phone) =>
+  withProfile((visit) => visit(address, prepare, play, phone));
 
 // Gives `use` a function like runInPage, whose visits share what the browser has on its disk.
 export async function withProfile(use) {
@@ -19,7 +20,7 @@ export async function withProfile(use) {
   const profile = await mkdtemp(join(tmpdir(), "chromium-"));
   const origin = `http://127.0.0.1:${server.address().port}`;
   try {
-    return await use((address, prepare, play) => visit(profile, origin + address, prepare, play));
+    return await use((address, ...rest) => visit(profile, origin + address, ...rest));
   } finally {
     server.close();
     await rm(profile, { recursive: true, force: true, maxRetries: 10 });
@@ -27,7 +28,7 @@ export async function withProfile(use) {
 }
 
 // A visit ends as a crash would, with all of the browser's processes killed.
-async function visit(profile, url, prepare, play) {
+async function visit(profile, url, prepare, play, phone) {
   const browser = launch(profile);
   const ended = once(browser, "close");
   const deadline = setTimeout(() => browser.kill("SIGKILL"), 120_000);
@@ -37,6 +38,8 @@ async function visit(profile, url, prepare, play) {
     const { sessionId } = await send("Target.attachToTarget", { targetId, flatten: true });
     const tell = (method, params) => send(method, params, sessionId);
     await tell("Page.enable");
+    const screen = { ...phone, height: 700, deviceScaleFactor: 1, mobile: true };
+    if (phone) await tell("Emulation.setDeviceMetricsOverride", screen);
     await tell("Page.addScriptToEvaluateOnNewDocument", { source: `(${prepare})()` });
     await Promise.all([next("Page.loadEventFired"), tell("Page.navigate", { url })]);
     const { result, exceptionDetails } = await tell("Runtime.evaluate", {

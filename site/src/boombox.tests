@@ -1,0 +1,152 @@
+import test_tabs { BrowserTab, css, wait }
+import ./listening {
+  FakeSpeaker, answer_takes, counter_digits, listen, open_game, start_b_take, step_mark_to,
+  store_answers, store_marks, wait_for_silence,
+}
+import ./speaker { Speaker }
+
+with test_tabs, Speaker = FakeSpeaker {}
+
+// Each reading that the counter shows in this time. A beat of tape 1 lasts 545 ms.
+fn readings(tab: BrowserTab, time: Duration) -> List<Text> {
+  var seen: List<Text> = [counter_digits(tab)]
+  for _ in 0..time.ms() / 200 {
+    listen(200ms)
+    digits = counter_digits(tab)
+    if seen.last() != digits { seen.push(digits) }
+  }
+
+  seen
+}
+
+fn counting(first: Int, last: Int) -> List<Text> {
+  List.filled_by(last - first + 1, i => (first + i).zero_pad(2))
+}
+
+test "the counter follows the song, and stays at its end" {
+  tab = open_game()
+  tab.set_frame_rate(20)
+  expect counter_digits(tab) == "--"
+  tab.click("Play the song")
+  for (pause, digits) in [(500ms, "00"), (4700ms, "09"), (12_200ms, "31"), (200ms, "32")] {
+    listen(pause)
+    expect counter_digits(tab) == digits
+  }
+
+  wait(1m)
+  expect counter_digits(tab) == "32"
+}
+
+test "it follows a phrase, and shows dashes after a flip, a stop or a change of tape" {
+  tab = open_game()
+  tab.click("Phrase 3")
+  expect readings(tab, 6s) == counting(16, 24)
+  tab.click("Flip the tape")
+  expect counter_digits(tab) == "--"
+  tab.click("Play the song")
+  expect readings(tab, 2s) == counting(0, 3)
+  tab.click("Stop the song")
+  expect readings(tab, 1s) == ["--"]
+  tab.click("Phrase 4")
+  expect readings(tab, 6s) == counting(24, 32)
+  tab.click("Try another song")
+  expect counter_digits(tab) == "--"
+}
+
+// In this take the song leaves at beat 6, he talks for 3 beats, and it returns at beat 12.
+test "it follows a take until he cuts in, and has no reading until the answer" {
+  tab = open_game()
+  tab.click("Start taping")
+  expect readings(tab, 10s) == counting(0, 5) + ["--"]
+  expect tab.is_visible("Tape counter: no reading")
+  tab.click("Carried on")
+  expect counter_digits(tab) == "18"
+
+  // In the next take, the earlier answer doesn't count.
+  tab.click("Next take")
+  expect readings(tab, 14s).last() == "--" and tab.is_enabled("Carried on")
+}
+
+test "an early answer lets it follow the rest of the take" {
+  tab = open_game()
+  tab.click("Start taping")
+  listen(5300ms)
+  tab.click("Skipped ahead")
+  expect readings(tab, 4s) == counting(12, 18)
+}
+
+test "another tab's answer doesn't set it counting while he talks" {
+  tab = open_game()
+  tab.click("Start taping")
+  store_answers(tab, 1)
+  expect readings(tab, 10s) == counting(0, 5) + ["--"] + counting(12, 18)
+}
+
+test "it jumps with the song in an uncovered replay" {
+  tab = open_game()
+  tab.click("Start taping")
+  answer_takes(tab, "a")
+  tab.click("Hear what he covered")
+  expect readings(tab, 10s) == counting(0, 8) + counting(12, 18)
+}
+
+test "it follows a take that's heard again from either report" {
+  tab = open_game()
+  store_answers(tab, 10)
+  tab.click("Hear take 5")
+  expect readings(tab, 19s) == counting(0, 25) + counting(24, 30)
+  tab.click("Hear take 10")
+  tab.click("Stop take 10")
+  expect counter_digits(tab) == "--"
+  tab.click("Flip the tape")
+  store_marks(tab, List.filled(8, 1))
+  tab.click("Hear take 4")
+  expect readings(tab, 19s) == counting(0, 32)
+}
+
+// In this take he cuts in at beat 4, and the song is due at 21.
+test "on side B it has no reading until there's a mark, and then follows that and the comeback" {
+  set_time_limit(120s)
+  tab = start_b_take(1)
+  expect readings(tab, 14s) == counting(0, 3) + ["--"] and tab.is_enabled("A beat later")
+  step_mark_to(tab, 14)
+  expect readings(tab, 2s) == ["14", "15", "14"]
+  step_mark_to(tab, 31)
+  expect readings(tab, 2s) == ["31"]
+  step_mark_to(tab, 32)
+  expect readings(tab, 2s) == ["32"]
+  step_mark_to(tab, 19)
+  tab.click("Confirm")
+  expect readings(tab, 5s) == counting(21, 27)
+}
+
+test "a browser with no sound has no reading" with Speaker = FakeSpeaker { works: false } {
+  tab = open_game()
+  tab.click("Phrase 2")
+  expect readings(tab, 1s) == ["--"]
+}
+
+test "a screen reader can read it, but isn't told of each change" {
+  tab = open_game()
+  tab.click("Phrase 2")
+  listen(800ms)
+  expect tab.texts(css(".boombox > p")) == ["Tape counter: 9 beats in"]
+  for speaks_up in ["[aria-live]", "[role=status]", "[role=alert]"] {
+    expect tab.count(css("{speaks_up} .boombox, .boombox{speaks_up}, .boombox {speaks_up}")) == 0
+  }
+}
+
+// This runs in Chromium. site/test/digits.mjs measures the digits themselves.
+test "on a small phone it's on the case, and clear of the cassette's label" {
+  set_time_limit(120s)
+  tab = open_game()
+  tab.resize(320, 700)
+  tab.click("Phrase 4")
+  shown = tab.bounding_box(css(".tape-counter"))
+  expect shown.overlaps(tab.bounding_box(css(".case")))
+  for part in [".song-title", ".tape-number", ".dial"] {
+    expect not shown.overlaps(tab.bounding_box(css(part)))
+  }
+
+  expect not tab.overflows_horizontally(css("html"))
+}
