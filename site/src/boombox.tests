@@ -104,6 +104,20 @@ test "it follows a take that's heard again from either report" {
   expect readings(tab, 19s) == counting(0, 32)
 }
 
+// The last take's music comes back at beat 26.
+test "the report keeps the last reading, unless opening it stopped the sound" {
+  (pause, digits) = each((0s, "--"), (5s, "32"))
+  tab = open_game()
+  store_answers(tab, 9)
+  tab.click("Go on with take 10")
+  answer_takes(tab, "b")
+  listen(pause)
+  tab.click("See how your head runs")
+  expect counter_digits(tab) == digits
+  tab.click("Flip the tape")
+  expect counter_digits(tab) == "--"
+}
+
 // In this take he cuts in at beat 4, and the song is due at 21.
 test "on side B it has no reading until there's a mark, and then follows that and the comeback" {
   set_time_limit(120s)

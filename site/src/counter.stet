@@ -9,6 +9,7 @@ pub fn reading(track: Track, cut: Cut, heard: Int, is_answered: Bool) -> Int? {
     :song => heard
     :phrase(phrase) => phrase * beats_per_phrase + heard
     :from_mark(beat) => beat + heard
+    :parked(beat) => beat
     :comeback => cut.gap.returns + heard
     :uncovered => place_in_take(cut, heard)
     :interrupted | :until_silence => {

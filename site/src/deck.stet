@@ -3,7 +3,7 @@ import ./signal { sample_rate }
 import ./speaker { Speaker }
 
 // Side A's take is `interrupted`. Side B's plays `until_silence`, then `from_mark` at each move of
-// the mark, and last its `comeback`.
+// the mark, and last its `comeback`. A tape that's `parked` is silent, at a beat of the song.
 pub type Track =
   | song
   | phrase(Int)
@@ -12,6 +12,7 @@ pub type Track =
   | from_mark(Int)
   | comeback
   | uncovered
+  | parked(Int)
 
 // The latest track. It and its beat stay as they were when the deck stopped.
 pub var track: Track? = none
@@ -44,4 +45,9 @@ pub fn eject() {
   @track = none
   @beat = 0.0
   @level = 0.0
+}
+
+pub fn park(at: Int) {
+  eject()
+  @track = :parked(at)
 }

@@ -143,10 +143,17 @@ fn new_babble() -> Babble {
 
 // Goes on to the first take that has no answer, or else to the report.
 pub fn go_on() {
-  if @is_finished { return stop_taping() }
+  if @is_finished { return open_report() }
   @is_taping = true
   @take_index = @takes_done
   play_take()
+}
+
+// The counter keeps the place where the last sound ended, unless this cuts that sound short.
+fn open_report() {
+  ended_at = if deck.is_playing { none } else { @counted_beat }
+  stop_taping()
+  if ended_at is some(beat) { deck.park(beat) }
 }
 
 fn stop_taping() {
