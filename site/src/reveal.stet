@@ -50,7 +50,13 @@ pub view MarkReveal(mark: Mark) {
 
 view Controls() {
   <div class="controls">
-    <button class="primary" autofocus on.click={game.go_on()}>
+    // The Enter that confirmed a mark may still be held down when this takes the focus.
+    <button
+      class="primary"
+      autofocus
+      on.click={game.go_on()}
+      on.keydown={if event.key == "Enter" and event.repeat { event.prevent_default() }}
+    >
       if game.is_finished { "See how your head runs" } else { "Next take" }
       <Icon name={icons.arrow_right}/>
     </button>

@@ -148,6 +148,7 @@ view MarkSlider(leaves: Int) {
     aria-valuetext={if game.marked_beat is some(beat) { "{beat} beats in" } else { "No mark yet" }}
     on.keydown.up.prevent={game.step_mark(1)}
     on.keydown.down.prevent={game.step_mark(-1)}
+    on.keydown.enter.prevent={if not event.repeat { game.confirm_mark() }}
     on.pointerdown={
       @is_dragging = event.button == 0
       if @is_dragging { game.move_mark(beat_under(event, leaves)) }

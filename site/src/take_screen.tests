@@ -231,6 +231,37 @@ test "starting a take again removes its mark" {
   expect marked_beat(tab) is none and tab.is_disabled("Confirm")
 }
 
+test "Enter on the picture confirms a mark, and holding it doesn't start the next take" {
+  set_time_limit(120s)
+  tab = start_b_take(1)
+  wait_for_silence(tab)
+  silent = tab.screen()
+  tab.press_in("Your mark", "enter")
+  expect tab.screen() == silent and Speaker.play.calls.size == 1
+  step_mark_to(tab, 19)
+  tab.key_down("enter")
+  for _ in 0..20 {
+    listen(100ms)
+    tab.key_repeat("enter")
+  }
+
+  tab.key_up("enter")
+  expect tab.is_visible("Take 1 of 8") and heading(tab) == "Your mark was 2 beats behind."
+  expect tab.is_visible("your mark, 19 beats in")
+  tab.press("enter")
+  expect tab.is_visible("Take 2 of 8") and heading(tab) == "Sing along in your head"
+}
+
+test "Enter confirms nothing on a step button, or if it was down before there was a mark" {
+  tab = marking()
+  tab.key_down("enter")
+  tab.press("right")
+  tab.key_repeat("enter")
+  tab.key_up("enter")
+  tab.press_in("A beat later", "enter")
+  expect marked_beat(tab) == 6 and tab.is_enabled("Confirm")
+}
+
 // This runs in Chromium.
 test "the mark follows a mouse or a finger, and its buttons suit a phone" {
   set_time_limit(120s)
