@@ -1,10 +1,23 @@
 // What the boombox's tape counter reads.
+import ./babble { Babble }
 import ./cut { Cut }
 import ./deck { Track }
+import ./recording { Master }
 import ./tune { beats_per_phrase }
 
 // The song's place once `heard` whole beats of a track have gone by, or none if it must be hidden.
 pub fn reading(track: Track, cut: Cut, heard: Int, is_answered: Bool) -> Int? {
+  spec is_take = track is :interrupted | :until_silence
+  spec has_cut_in = is_take and heard >= cut.gap.leaves
+
+  // There's no number while he talks, or after that until the answer. At any other time there is.
+  claim (result is none) == (has_cut_in and (heard < cut.gap.leaves + cut.talk or not is_answered))
+
+  // A take counts on from the song's start, and then from where the song came back.
+  claim if (is_take or track == :uncovered) and result is some(place) {
+    place == if heard < cut.due() { heard } else { cut.gap.returns + heard - cut.due() }
+  }
+
   match track {
     :song => heard
     :phrase(phrase) => phrase * beats_per_phrase + heard
@@ -22,4 +35,30 @@ pub fn reading(track: Track, cut: Cut, heard: Int, is_answered: Bool) -> Int? {
 
 fn place_in_take(cut: Cut, heard: Int) -> Int {
   if heard < cut.due() { heard } else { heard + cut.jump() }
+}
+
+// Until they're answered, two takes with the same cut-in read alike at every moment. So the counter
+// tells nothing of how long he talks, where the song was due or where it came back.
+pub proof fn gives_nothing_away(track: Track, one: Cut, other: Cut, heard: Int) {
+  require track is :interrupted | :until_silence | :from_mark(_)
+  require one.gap.leaves == other.gap.leaves
+  claim reading(track, one, heard, false) == reading(track, other, heard, false)
+}
+
+// Whenever a take on side A has a number, the sample that's sounding is from that beat of the song.
+pub proof fn names_the_beat_heard(
+  master: Master,
+  cut: Cut,
+  babble: Babble,
+  heard: Size,
+  into: Size,
+) {
+  require into < master.beat_size and heard < cut.due() + 6
+  claim if reading(:interrupted, cut, heard, true) is some(place) {
+    0 <= place < 32
+      and identical(
+        master.record_take(cut, babble)[heard * master.beat_size + into],
+        master.samples[place * master.beat_size + into],
+      )
+  }
 }
