@@ -50,13 +50,7 @@ pub view MarkReveal(mark: Mark) {
 
 view Controls() {
   <div class="controls">
-    // The Enter that confirmed a mark may still be held down when this takes the focus.
-    <button
-      class="primary"
-      autofocus
-      on.click={game.go_on()}
-      on.keydown={if event.key == "Enter" and event.repeat { event.prevent_default() }}
-    >
+    <button class="primary" autofocus on.click={game.go_on()}>
       if game.is_finished { "See how your head runs" } else { "Next take" }
       <Icon name={icons.arrow_right}/>
     </button>

@@ -133,6 +133,8 @@ view Choice(command: Command<Outcome>) {
   </button>
 }
 
+// Confirming gives the focus to "Next take", which Enter would press too if it weren't prevented.
+// Stet itself keeps a held Enter's repeats from pressing it.
 view MarkSlider(leaves: Int) {
   var is_dragging = false
 
