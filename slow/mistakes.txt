@@ -278,3 +278,47 @@ $ stet prove site/src/shelf.stet
 - (@picked_at else return) + 10s
 + (@picked_at else return) + 0s
 $ stet test site/src/game.tests --only "come back"
+
+* counter: it keeps count while he talks
+@ counter.stet
+- heard < cut.gap.leaves or (
++ heard < cut.due() or (
+$ stet prove site/src/counter.stet
+$ stet build && SITE=site/tmp/site site/test/marking.mjs
+
+* counter: it shows where the song came back before the answer
+@ game.stet
+- @take_index < @takes_done
++ @take_index <= @takes_done
+$ stet test site/src/boombox.tests --only "until the answer"
+$ stet build && SITE=site/tmp/site site/test/marking.mjs
+
+* counter: it doesn't jump with the song
+@ counter.stet
+- heard + cut.jump()
++ heard
+$ stet prove site/src/counter.stet
+
+* counter: it turns over half a beat early
+@ game.stet
+- deck.beat.floor()
++ deck.beat.round()
+$ stet build && SITE=site/tmp/site site/test/speaker.mjs
+
+* counter: its digits are too small for a phone
+@ boombox.css
+- 700 40px
++ 700 32px
+$ stet build && SITE=site/tmp/site site/test/digits.mjs
+
+* side B: the Enter that confirms a mark also presses "Next take"
+@ take_screen.stet
+- on.keydown.enter.prevent
++ on.keydown.enter
+$ stet test site/src/take_screen.tests --only "holding it"
+
+* side B: an Enter that was already down confirms the first mark
+@ take_screen.stet
+- if not event.repeat { game.confirm_mark() }
++ game.confirm_mark()
+$ stet test site/src/take_screen.tests --only "down before"

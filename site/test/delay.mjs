@@ -46,6 +46,7 @@ async function watchTake() {
         beat,
         device,
         playhead: document.querySelector(".playhead")?.getAttribute("x1"),
+        digits: document.querySelector(".digits").textContent,
         isOnAir: document.querySelector(".on-air") !== null,
         canAnswer: !button("Carried on").disabled,
       });
@@ -55,9 +56,10 @@ async function watchTake() {
 }
 
 const pictures = await runInPage("/?tape=1", preparePage, watchTake);
-for (const { beat, device, playhead, isOnAir, canAnswer } of pictures) {
+for (const { beat, device, playhead, digits, isOnAir, canAnswer } of pictures) {
   const when = `when beat ${beat} is heard on ${JSON.stringify(device)}`;
   assert.equal(canAnswer, beat >= 9, `answers open just as the music returns, ${when}`);
   assert.equal(isOnAir, 6 <= beat && beat < 9, `he's on air just while he talks, ${when}`);
+  assert.equal(digits, beat < 6 ? `0${Math.floor(beat)}` : "--", `the counter reads ${digits} ${when}`);
   if (beat < 6) assert(Math.abs(playhead - beat) < 0.01, `the playhead is at ${playhead} ${when}`);
 }

@@ -78,6 +78,7 @@ async function playSession() {
       pictures.push({
         at: Math.round(soundCard.currentTime * soundCard.sampleRate),
         playhead: document.querySelector(".playhead")?.getAttribute("x1"),
+        digits: document.querySelector(".digits").textContent,
         isOnAir: document.querySelector(".on-air") !== null,
         canAnswer: button("Carried on")?.disabled === false,
         still: stillPart(),
@@ -140,6 +141,11 @@ assert(peak(song.beats(31.9, 32)) > 0.01 && peak(song.after(32)) === 0, "the son
 assert(song.pictures.length > 180, "the song was watched");
 for (const { beat, playhead } of song.pictures.filter((picture) => picture.beat < 32)) {
   assert(Math.abs(playhead - beat) < 0.01, `the playhead is at ${playhead}, and not ${beat}`);
+}
+
+for (const { beat, digits } of song.pictures) {
+  const readings = [beat - 0.01, beat + 0.01].map((it) => Math.min(32, Math.floor(it)));
+  assert(readings.includes(Number(digits)), `the counter reads ${digits} at beat ${beat}`);
 }
 
 const take = heardBetween(20, 30);
