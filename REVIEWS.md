@@ -40,3 +40,41 @@ README.md names the first three of these gaps.
    has it follow a take. Numbers there would keep count for the player, which SPEC.md is against.
 4. **On a screen 280 pixels wide the digits are 11.4 pixels high.** The ticket asks for 12 on a phone,
    and its case is 320 wide, where they're 13.2.
+
+## 2027-01-09, a second look
+
+**No new bug was found.** The code is as it was for the review above, so that one's bug still stands.
+This one looked elsewhere, on the built page in Chromium unless it says otherwise. Again the sound's
+clock was pushed forward, and nothing was judged by ear or with a real screen reader.
+
+- The samples of 200 takes on 20 A sides. Each return matched the song at just one beat, with the
+  jump that the reveal gave. Nothing clipped, and his talk didn't follow the song or its beat.
+- All 99,999 tapes as JavaScript, by `stet test --js site/src/tape.tests`. They match their
+  fingerprints.
+- Both verdicts as native code, on 10,000 tapes, for heads from half to twice the tempo. Side A
+  misses habits as often as README.md says. Side B found every head that's 10 to 30% out.
+- Storage that's blocked, or is full and then freed, a site without HTTPS, a crash after the date
+  was set back, leaving in mid-take and coming back, and sound that's suspended in mid-take.
+- Seventeen odd addresses, sorting a report and then changing tape, keys under the open dialog, double
+  taps, 2,000 moves of one mark, a slow processor, dark mode, high contrast and an Arabic locale.
+
+### For the owner to decide
+
+1. **Tapes on the shelf can't always be told apart.** Answer a take on each of tapes 4, 12 and 14.
+   The shelf lists "Cherry Heartbeat" three times, with no number, and only a colored edge differs.
+   There are 100 titles, so a shelf of a dozen tapes has an even chance of a pair.
+2. **"Hear what he covered" can cut a note off with no fade,** which is likely to click. In take 8 of
+   tape 7, the sound steps by 0.15 at the jump, six times as far as any step in the 30 ms before.
+   Of the 200 replays, 9 stepped over twice as far. The takes themselves fade at both cuts.
+3. **A link with a damaged number opens another song, and doesn't say so.** On an empty shelf,
+   `?tape=7.` (with a sentence's full stop) opened tape 42311, and rewrote the address. A test shows
+   that this is meant, but two friends could compare scores on different tapes.
+4. **Side B can tell a very fast head that it jumps to a phrase.** On tape 31, a head that's 50% fast
+   marks 32, 32, 32, 30, 32, 32, 32 and 26. It gets that verdict, beside drifts of +27 to +54%. This
+   follows README.md's table, and happens on 7% of tapes at that pace, and under 1% at 40% fast.
+5. **Large text crowds a narrow screen.** At 390 pixels wide, with the browser's font size at 24, the
+   four phrase buttons overlap, side A's meters lose their lamps, and a page with a shelf scrolls
+   sideways. The game can still be played.
+6. **Another tab's answer can swap a song that the player has begun to learn.** Open the bare
+   address, play the song and stop it, and answer on tape 5 in another tab, all in ten seconds. The
+   first tab changes to tape 5. README.md names this gap, and no answer is lost.
