@@ -1,6 +1,12 @@
-import test_tabs { BrowserTab, css, role }
-import ./listening { FakeSpeaker, answer_takes, confirm_at, open_game }
+import json
+import test_tabs { BrowserTab, TabStorageArea, css, role }
+import ./drift { Mark }
+import ./listening { FakeSpeaker, answer_takes, confirm_at, listen, open_game }
+import ./reading { Answer }
+import ./shelf { ShelvedTape }
+import ./song { SongNumber }
 import ./speaker { Speaker }
+import ./tape { Tape }
 
 with Speaker = FakeSpeaker {}
 
@@ -70,4 +76,133 @@ test "a shelf that's cut off half way is empty, says so, and can be begun again"
   answer_takes(tab, "a")
   expect shelved_sides(tab) == ["1 of 1 so far"] and notices(tab) == []
   expect all_stored(tab).has(damaged)
+}
+
+// A tape with its first few takes done on both sides.
+fn begun(number: SongNumber, takes: Size) -> ShelvedTape {
+  tape = Tape(number)
+  ShelvedTape {
+    title: tape.song.title,
+    answers: tape.cuts[..takes].map(cut => Answer { cut, said: cut.outcome() }),
+    marks: tape.b_gaps[..takes].map(gap => Mark { gap, beat: gap.returns }),
+  }
+}
+
+type Field = title | answers | cut | gap | leaves | returns | talk | said | marks | beat
+
+table Junk | text: Str {
+  nothing  | "null"
+  truth    | "true"
+  negative | "-1"
+  too_big  | "100000"
+  fraction | "4.5"
+  nested   | "[[[]]]"
+}
+
+type Harm =
+  | wrong_value(Field, Junk)
+  | misspelled(Field)
+  | given_twice(Field)
+  | wrong_number(Junk)
+  | number_of_tape_2
+  | replaced(Junk)
+
+// Tape `number` as it's saved, with as many takes done on each side as its number.
+fn entry(number: SongNumber, harm: Harm? = none) -> Text {
+  tape = json.encode(begun(number, number))
+  (key, value) = match harm {
+    none => ("{number}", tape)
+    some(:wrong_value(field, junk)) =>
+      ("{number}", rename_last(tape, field, "{field.name}\":{junk.text},\"was"))
+    some(:misspelled(field)) => ("{number}", rename_last(tape, field, "{field.name}x"))
+    some(:given_twice(field)) =>
+      ("{number}", rename_last(tape, field, "{field.name}\":5,\"{field.name}"))
+    some(:wrong_number(junk)) => (junk.text, tape)
+    some(:number_of_tape_2) => ("2", tape)
+    some(:replaced(junk)) => return junk.text
+  }
+
+  "[{key},{value}]"
+}
+
+fn rename_last(tape: Str, field: Field, name: Str) -> Text {
+  parts = tape.split_text("\"{field.name}\"").list()
+  "{parts[..parts.size - 1].join("\"{field.name}\"")}\"{name}\"{parts[parts.size - 1]}"
+}
+
+fn shelf_of(entries: [Text]) -> Text { `{"tapes":[` + entries.join(",") + `]}` }
+
+fn open_with(area: TabStorageArea, text: Str) -> BrowserTab {
+  tab = open_game(address: "/?tape=2")
+  tab.store(area, "shelf", text, is_heard: false)
+  tab.reload()
+  tab
+}
+
+// Tape 2 is never harmed. An earlier version's shelf is in :local.
+test "whatever harm comes to some tapes, the rest are kept whole and the loss is told" (
+  to_1: Harm?,
+  to_3: Harm?,
+  to_4: Harm?,
+  is_earlier: Bool,
+) with test_tabs {
+  set_time_limit(300s)
+  harms: List<(SongNumber, Harm?)> = [(1, to_1), (2, none), (3, to_3), (4, to_4)]
+  text = shelf_of(harms.map(((number, harm)) => entry(number, harm: harm)))
+  kept = harms.filter(it => it.1 is none).map(it => it.0)
+  tab = open_with(if is_earlier { :local } else { :unsent }, text)
+  expect shelved_sides(tab) == kept.flat_map(n => ["{n} of {n} so far", "{n} of 8 marked"])
+  expect notices(tab) == match 4 - kept.size {
+    0 => []
+    1 => [one_tape_lost]
+    lost => ["{lost} tapes couldn't be read, and have been left off your shelf."]
+  }
+}
+
+test "text that can't be split into tapes gives an empty shelf, and not an earlier version's"
+    with test_tabs {
+  whole = shelf_of([entry(1), entry(2)])
+  text = each<Text>(
+    "",
+    "null",
+    "[]",
+    `{}`,
+    `{"tapes":null}`,
+    `{"tapes":{"1":{"title":5}}}`,
+    whole.replace("tapes", "tapez"),
+    whole.replace(`]]}`, `]],"tapes":[]}`),
+    whole.first_bytes(whole.size - 1),
+    "{whole}]",
+  )
+  tab = open_with(:local, shelf_of([entry(3)]))
+  tab.store(:unsent, "shelf", text)
+  listen(300ms)
+  expect tab.count(css(".shelf li")) == 0 and notices(tab) == [shelf_lost]
+}
+
+// The last text is readable, but has a field that this version would drop.
+test "every text that a save lost something of is kept, and clearing leaves none" with test_tabs {
+  set_time_limit(120s)
+  tab = open_with(:local, shelf_of([entry(2), entry(3, harm: :misspelled(:said))]))
+  tab.store(:local, "shelf.unread", entry(1))
+  tab.store(:local, "shelf.replaced", entry(1))
+  texts = [
+    shelf_of([entry(1, harm: :misspelled(:marks)), entry(2)]),
+    shelf_of([entry(2), entry(4, harm: :wrong_value(:beat, :too_big))]),
+    shelf_of([entry(2).replace(`"title"`, `"stars":5,"title"`)]),
+  ]
+  for text in texts {
+    tab.store(:unsent, "shelf", text)
+    tab.reload()
+    tab.click("Go on with take 3")
+    answer_takes(tab, "c")
+  }
+
+  expect texts.all(text => all_stored(tab).has(text))
+  tab.store(:unsent, "shelf", each<Text>(saved_text(tab), texts[1], "[{entry(1)}"))
+  tab.set_storage_full(each(false, true))
+  clear_shelf(tab)
+  expect all_stored(tab).all(text => text == `{"tapes":[]}`) and notices(tab) == []
+  tab.reload()
+  expect not tab.is_visible("Your shelf") and notices(tab) == []
 }
