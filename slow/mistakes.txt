@@ -225,7 +225,7 @@ $ stet build && SITE=site/tmp/site site/test/speaker.mjs
 @ game.stet
 - pub fn new_tape() { router.push(address_of(new_song())) }
 + pub fn new_tape() {
-+   if @shelved.tapes.size > 50 { @saved.set(Shelf {}) }
++   if @shelved.tapes.size > 50 { saved.erase() }
 +   router.push(address_of(new_song()))
 + }
 $ stet prove

@@ -7,9 +7,11 @@ import ./game
 import ./learn_screen { LearnScreen }
 import ./recording { Master }
 import ./report_screen { ReportScreen }
+import ./saved
 import ./shelf_view { ShelfView }
 import ./speaker { Speaker, WebAudio }
 import ./take_screen { TakeScreen, answer_keys, step_keys }
+import ./wording
 
 with Speaker = WebAudio {}
 
@@ -67,13 +69,17 @@ view Page() {
           "This browser can't make sound, and the game is played by ear."
         </p>
       }
+      if saved.loss is some(loss) {
+        <p class="alert warning" role="alert">{wording.describe_loss(loss)}</p>
+      }
       match game.screen {
         :learning => <LearnScreen/>
         :taping => <TakeScreen/>
         :report => <ReportScreen/>
       }
     </section>
-    if not game.shelved.tapes.is_empty() { <ShelfView/> }
+    // A shelf that has lost every tape can still be cleared of their text.
+    if not game.shelved.tapes.is_empty() or saved.loss is not none { <ShelfView/> }
     <dialog.ConfirmDialog/>
     <toasts.ToastList/>
   </main>

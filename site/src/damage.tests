@@ -3,7 +3,7 @@ import test_tabs { BrowserTab, TabStorageArea, css, role }
 import ./drift { Mark }
 import ./listening { FakeSpeaker, answer_takes, confirm_at, listen, open_game }
 import ./reading { Answer }
-import ./shelf { ShelvedTape }
+import ./shelf { Shelf, ShelvedTape }
 import ./song { SongNumber }
 import ./speaker { Speaker }
 import ./tape { Tape }
@@ -146,7 +146,6 @@ test "whatever harm comes to some tapes, the rest are kept whole and the loss is
   to_4: Harm?,
   is_earlier: Bool,
 ) with test_tabs {
-  set_time_limit(300s)
   harms: List<(SongNumber, Harm?)> = [(1, to_1), (2, none), (3, to_3), (4, to_4)]
   text = shelf_of(harms.map(((number, harm)) => entry(number, harm: harm)))
   kept = harms.filter(it => it.1 is none).map(it => it.0)
@@ -202,7 +201,93 @@ test "every text that a save lost something of is kept, and clearing leaves none
   tab.store(:unsent, "shelf", each<Text>(saved_text(tab), texts[1], "[{entry(1)}"))
   tab.set_storage_full(each(false, true))
   clear_shelf(tab)
-  expect all_stored(tab).all(text => text == `{"tapes":[]}`) and notices(tab) == []
+  expect all_stored(tab).all(text => text == `{"tapes":[]}`) and not tab.is_visible(css(".warning"))
   tab.reload()
   expect not tab.is_visible("Your shelf") and notices(tab) == []
+}
+
+test "damage that only a save comes upon is told, until the next save" with test_tabs {
+  tab = open_with(:unsent, shelf_of([entry(1), entry(2)]))
+  tab.click("Go on with take 3")
+  damaged = shelf_of([entry(1, harm: :replaced(:nothing)), entry(2), entry(3)])
+  tab.store(:unsent, "shelf", damaged, is_heard: false)
+  answer_takes(tab, "a")
+
+  // A second answer to the take is refused, and so isn't a save.
+  tab.press("1")
+  expect shelved_sides(tab) == ["2 of 3 so far", "2 of 8 marked", "3 of 3 so far", "3 of 8 marked"]
+  expect notices(tab) == [one_tape_lost] and all_stored(tab).has(damaged)
+  answer_takes(tab, "c")
+  expect notices(tab) == []
+}
+
+test "every tab is told, and goes on taping, until one of them saves a mark" with test_tabs {
+  tab = open_with(:unsent, shelf_of([entry(1), entry(2)]))
+  marking = open_game(address: "/?tape=2&side=b")
+  marking.click("Go on with take 3")
+  tab.store(:unsent, "shelf", shelf_of([entry(1, harm: :misspelled(:gap)), entry(2)]))
+  listen(300ms)
+  expect notices(tab) == [one_tape_lost] and notices(marking) == [one_tape_lost]
+  confirm_at(marking, 20)
+  listen(300ms)
+  expect notices(tab) == [] and notices(marking) == []
+  expect shelved_sides(tab) == ["2 of 2 so far", "3 of 8 marked"]
+}
+
+test "the notice outlasts an answer that couldn't be saved" with test_tabs {
+  damaged = shelf_of([entry(1, harm: :misspelled(:gap)), entry(2)])
+  tab = open_with(:unsent, damaged)
+  tab.set_storage_full(true)
+  tab.click("Go on with take 3")
+  answer_takes(tab, "a")
+  expect notices(tab).has(one_tape_lost) and saved_text(tab) == damaged
+  tab.set_storage_full(false)
+  answer_takes(tab, "c")
+  expect notices(tab) == [] and all_stored(tab).has(damaged)
+  tab.reload()
+  expect shelved_sides(tab)[0].ends_with("of 4 so far")
+}
+
+test "a shelf that can't be read can be cleared" with test_tabs {
+  tab = open_with(each(:local, :unsent), "[{entry(1)}")
+  clear_shelf(tab)
+  expect all_stored(tab).all(text => text == `{"tapes":[]}`) and notices(tab) == []
+}
+
+test "a bare address doesn't guess at a side that the damage hides" with test_tabs {
+  whole = shelf_of([entry(1), entry(2)])
+  tab = open_with(
+    :unsent,
+    each<Text>(
+      whole.replace(`]]}`, `]],"answered_last":{"number":1,"side":"c"}}`),
+      shelf_of([entry(1), entry(2), entry(3, harm: :misspelled(:title))]),
+    ),
+  )
+  tab.visit("/")
+  expect tab.is_visible("Start taping") and tab.count(css(".shelf li")) == 2
+}
+
+test "an undamaged shelf is read as it was saved" (shelf: Shelf) {
+  expect salvage(json.encode(shelf)) == Salvage { shelf }
+  expect salvage(json.encode(shelf)).shelf.tapes.keys() == shelf.tapes.keys()
+}
+
+test "a tape whose number has become another's doesn't take its place, whichever comes first" {
+  stray = entry(1, harm: :number_of_tape_2)
+  found = salvage(shelf_of(each([stray, entry(2)], [entry(2), stray])))
+  expect found.shelf.tapes.values() == [begun(2, 2)] and found.loss == :tapes(1)
+}
+
+test "no one wrong byte in a tape costs another, unless the text can't be split" {
+  (before, middle, after) = (entry(1), entry(2), entry(3))
+  at = each(0..middle.size)
+  damaged = middle[..at] + each("", "1", "3", "x", `"`, "]") + middle[at + 1..]
+  found = salvage(shelf_of([before, damaged, after]))
+  if found.loss == :whole_shelf {
+    expect json.parse(damaged) fails _
+    return
+  }
+
+  expect found.shelf.tapes.get(1) == begun(1, 1) and found.shelf.tapes.get(3) == begun(3, 3)
+  expect found.loss is not none or found.shelf.tapes.values()[1].marks.size == 2
 }

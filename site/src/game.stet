@@ -9,7 +9,7 @@ import ./deck
 import ./drift { Mark }
 import ./reading { Answer }
 import ./recording { Master }
-import ./shelf { Shelf }
+import ./saved
 import ./signal { samples_per_millisecond }
 import ./song { SongNumber, song_count }
 import ./tape { Side, Tape, TapeSide }
@@ -21,18 +21,12 @@ pub type Screen = learning | taping | report
 // After the talk, the song has `returned` on side A, and the player is `marking` on side B.
 pub type Progress = stopped | lead_in | talking | returned | marking
 
-// Only the :unsent area outlasts a crash. A shelf that an earlier version kept in :local stands in
-// until the first save there.
-live earlier_saved = storage.slot("shelf", Shelf {})
-
-live saved =
-  storage.slot("shelf", @earlier_saved.value, area: :unsent, on.outside_change: pick_again())
-
-pub live shelved = @saved.value
+pub live shelved = saved.shelved
+live other_tabs = storage.watch(saved.key, on.outside_change: if saved.catch_up() { pick_again() })
 
 // The address says which side of which tape is in the deck. If it doesn't, the game picks one.
 var spare = new_song()
-var picked: TapeSide = @shelved.unfinished() else @spare
+var picked: TapeSide = saved.unfinished else @spare
 var picked_at = if named_in_address() is none { some(Clock.now()) } else { none }
 pub live loaded = named_in_address() else @picked
 live number = @loaded.number
@@ -165,7 +159,7 @@ fn stop_taping() {
 pub fn say(said: Outcome) {
   if @progress != :returned { return }
   (song, index, given) = (@tape.song, @take_index, Answer { cut: @cut, said })
-  @saved.change(it => it.record(song.number, song.title, index, given))
+  saved.change(it => it.record(song.number, song.title, index, given))
 }
 
 // The mark can go from where he cut in to the song's end, and stops at either.
@@ -183,7 +177,7 @@ pub fn step_mark(step: Int) {
 pub fn confirm_mark() {
   beat = @marked_beat else return
   (song, index, given) = (@tape.song, @take_index, Mark { gap: @cut.gap, beat })
-  @saved.change(it => it.record_mark(song.number, song.title, index, given))
+  saved.change(it => it.record_mark(song.number, song.title, index, given))
 
   // The shelf refuses a mark if another tab has just erased the earlier ones.
   if @confirmed is some(mark) {
@@ -199,8 +193,7 @@ pub fn flip() {
 
 pub fn clear_shelf() {
   stop_taping()
-  @earlier_saved.set(Shelf {})
-  @saved.set(Shelf {})
+  saved.erase()
 }
 
 // After a crash, the latest answers come back a moment after the page opens and the game has
@@ -209,7 +202,7 @@ pub fn clear_shelf() {
 fn pick_again() {
   is_early = Clock.now() < (@picked_at else return) + 10s
   if not is_early or @loaded != @picked or @is_taping or deck.track is not none { return }
-  @picked = @shelved.unfinished() else @spare
+  @picked = saved.unfinished else @spare
   router.replace(address_of(@picked))
 }
 
@@ -223,12 +216,14 @@ task load_tape {
 var answers_seen = 0
 var tapes_seen = 0
 
-// Another tab may clear the shelf. That stops any take, even a side's first.
+// Another tab may clear the shelf. That stops any take, even a side's first. Damage to some other
+// tape doesn't.
 task notice_erased_answers {
   restart on @takes_done, @shelved.tapes.size
 
   is_in_take = @is_taping or deck.track == :uncovered
-  was_cleared = @takes_done < @answers_seen or @shelved.tapes.size < @tapes_seen
+  has_shrunk = @shelved.tapes.size < @tapes_seen
+  was_cleared = @takes_done < @answers_seen or (has_shrunk and saved.loss is none)
   if is_in_take and was_cleared { stop_taping() }
   (@answers_seen, @tapes_seen) = (@takes_done, @shelved.tapes.size)
 }

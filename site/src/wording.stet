@@ -1,5 +1,6 @@
 // Puts cuts and readings into words.
 import ./cut { Cut }
+import ./damage { Loss }
 import ./drift { Mark, Verdict }
 import ./heads { Habit, Head }
 import ./reading { Answer }
@@ -42,6 +43,14 @@ pub fn describe_place(beat: Int?) -> Text {
 
 pub fn describe_drift(drift: Int) -> Text {
   if drift > 0 { "+{drift}%" } else { "{drift}%" }
+}
+
+pub fn describe_loss(loss: Loss) -> Text {
+  match loss {
+    :tapes(1) => "One tape couldn't be read, and has been left off your shelf."
+    :tapes(count) => "{count} tapes couldn't be read, and have been left off your shelf."
+    :whole_shelf => "Your shelf couldn't be read, so it's empty."
+  }
 }
 
 pub table headline(verdict: Habit?) -> Str {

@@ -1,0 +1,73 @@
+// Reads a saved shelf a tape at a time, so that damage to one tape costs no other.
+import json { Json, RawJson }
+import ./shelf { Shelf, ShelvedTape }
+import ./song { SongNumber }
+import ./tape { Tape, TapeSide }
+
+pub type Loss = tapes(Size) | whole_shelf
+
+// What can be read of a shelf. It `knows_last` unless the damage hides which side was answered
+// last.
+pub data Salvage { shelf: Shelf = Shelf {}, loss: Loss? = none, knows_last: Bool = true }
+
+data SplitShelf { tapes: List<RawJson>, answered_last: RawJson? = none }
+SplitShelf is Json
+
+pub fn salvage(text: Str) -> Salvage {
+  split = json.try_decode<SplitShelf>(text) else return Salvage { loss: :whole_shelf }
+  entries = split.tapes.map(entry => read_entry(entry.text()))
+  (tapes, loss) = shelve(entries)
+  answered_last = json.try_decode<TapeSide>(split.answered_last?.text() else "null")
+
+  // A shelf from before side B doesn't say, and goes by its last tape.
+  knows_last = if split.answered_last is none {
+    entries.last() is not some(none)
+  } else {
+    answered_last is not none
+  }
+
+  Salvage { shelf: Shelf { tapes, answered_last }, loss, knows_last }
+}
+
+// The shelf, if nothing in the text is damaged.
+pub fn read_whole(text: Str) -> Shelf? {
+  if salvage(text).loss is none { json.try_decode<Shelf>(text) } else { none }
+}
+
+data Entry { number: SongNumber, tape: ShelvedTape }
+
+fn read_entry(text: Str) -> Entry? {
+  (number, tape) = try json.try_decode<(SongNumber, ShelvedTape)>(text)
+  if tape.marks.is_empty() and has_lost_marks(text) { return none }
+  Entry { number, tape }
+}
+
+// Marks read as empty if they're null or their name is damaged. A tape from before side B has none
+// either, but that has only a title and answers.
+fn has_lost_marks(entry: Str) -> Bool {
+  (_, fields) = json.try_decode<(Int, Map<Text, RawJson>)>(entry) else return true
+  if fields.get("marks") is some(marks) { marks.text() == "null" } else { fields.size > 2 }
+}
+
+// An entry is none if it couldn't be read.
+fn shelve(entries: [Entry?]) -> (Map<SongNumber, ShelvedTape>, Loss?) {
+  var tapes = Map<SongNumber, ShelvedTape>()
+  for entry in entries {
+    Entry { number, tape } = entry else continue
+
+    // A damaged number may be another tape's, and mustn't push that tape off the shelf.
+    if tapes.get(number) is some(earlier) and is_own(number, earlier) { continue }
+    tapes[number] = tape
+  }
+
+  lost = entries.size - tapes.size
+  (tapes, if lost > 0 { :tapes(lost) } else { none })
+}
+
+// Whether this has the title and the takes that its number always gives.
+fn is_own(number: SongNumber, shelved: ShelvedTape) -> Bool {
+  tape = Tape(number)
+  shelved.title == tape.song.title
+    and shelved.answers.map(answer => answer.cut) == tape.cuts[..shelved.answers.size]
+    and shelved.marks.map(mark => mark.gap) == tape.b_gaps[..shelved.marks.size]
+}
