@@ -51,8 +51,29 @@ fn has_lost_marks(entry: Str) -> Bool {
 
 // An entry is none if it couldn't be read.
 fn shelve(entries: [Entry?]) -> (Map<SongNumber, ShelvedTape>, Loss?) {
+  // A tape that can be read stays just as it was, unless another has its number.
+  claim every i, entry in entries {
+    if entry is some(it) and is_alone(entries, i) { result.0.get(it.number) == it.tape }
+  }
+
+  // Every entry is either on the shelf or counted as lost.
+  claim match result.1 {
+    none => result.0.size == entries.size
+    some(:tapes(lost)) => lost > 0 and result.0.size + lost == entries.size
+    some(:whole_shelf) => false
+  }
+
   var tapes = Map<SongNumber, ShelvedTape>()
-  for entry in entries {
+  for at, entry in entries {
+    invariant tapes.size <= at
+    invariant every i in 0..at {
+      if entries[i] is some(it) and is_alone(entries, i) { tapes.get(it.number) == it.tape }
+    }
+
+    invariant every number, _ in tapes {
+      any i in 0..at { entries[i]?.number == number }
+    }
+
     Entry { number, tape } = entry else continue
 
     // A damaged number may be another tape's, and mustn't push that tape off the shelf.
@@ -62,6 +83,10 @@ fn shelve(entries: [Entry?]) -> (Map<SongNumber, ShelvedTape>, Loss?) {
 
   lost = entries.size - tapes.size
   (tapes, if lost > 0 { :tapes(lost) } else { none })
+}
+
+spec fn is_alone(entries: [Entry?], at: Size) -> Bool {
+  every other in 0..entries.size { other == at or entries[other]?.number != entries[at]?.number }
 }
 
 // Whether this has the title and the takes that its number always gives.
