@@ -147,6 +147,31 @@ test "a number key answers, but not too early and not twice, and Enter goes on" 
   expect tab.is_visible("Take 2 of 10") and tab.name_of(css(".marks")) == "1 right out of 1"
 }
 
+// The music returns 4.9 seconds in.
+test "a number key that's held from before the return doesn't answer" {
+  tab = first_take()
+  listen(3500ms)
+  tab.key_down("2")
+  for _ in 0..35 {
+    listen(100ms)
+    tab.key_repeat("2")
+  }
+
+  tab.key_up("2")
+  expect heading(tab) == "It's back. At the right place?"
+  tab.press("3")
+  expect heading(tab) == "Yes! It skipped ahead 3 beats."
+}
+
+test "a held arrow key keeps moving the mark" {
+  tab = start_b_take(1)
+  wait_for_silence(tab)
+  tab.key_down("right")
+  for _ in 0..5 { tab.key_repeat("right") }
+  tab.key_up("right")
+  expect marked_beat(tab) == 9
+}
+
 test "his words pile up as he says them" {
   tab = first_take()
   listen(3700ms)
