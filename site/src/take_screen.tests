@@ -163,6 +163,37 @@ test "a number key that's held from before the return doesn't answer" {
   expect heading(tab) == "Yes! It skipped ahead 3 beats."
 }
 
+// Enter and the space bar press whichever button has the focus, so each one is given it in turn.
+test "no key that went down before he stopped answers a take, wherever the focus goes" {
+  set_time_limit(120s)
+  key = each("1", "2", "3", "enter", "space")
+  side = each("a", "b")
+  tab = open_game(address: "/?tape=1&side={side}")
+  tab.click("Start taping")
+  listen(4s)
+  tab.focus(css(".inlay"))
+  tab.key_down(key)
+  if side == "a" {
+    wait_for_return(tab)
+  } else {
+    wait_for_silence(tab)
+    tab.click("A beat later")
+  }
+
+  for place in 1..=3 {
+    expect tab.stored(:unsent, "shelf") is none
+    tab.focus(css(".choices button:nth-child({place})"))
+    tab.key_repeat(key)
+  }
+
+  tab.key_up(key)
+  expect tab.stored(:unsent, "shelf") is none
+
+  // The same key does answer once it has gone down afresh.
+  tab.press(key)
+  expect (tab.stored(:unsent, "shelf") is not none) == (side == "a" or key is "enter" | "space")
+}
+
 test "a held arrow key keeps moving the mark" {
   tab = start_b_take(1)
   wait_for_silence(tab)
