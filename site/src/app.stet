@@ -46,7 +46,8 @@ view Page() {
       if game.progress == :marking {
         if @keys.press(event, step_keys()) is some(step) { game.step_mark(step) }
       } else if @keys.press(event, answer_keys) is some(outcome) {
-        game.say(outcome)
+        // A key that repeats may have gone down before the music returned.
+        if not event.repeat { game.say(outcome) }
       }
     }
   >

@@ -93,7 +93,12 @@ view Question() {
       <TakeRoll song={game.tape.song} cut={game.cut} beat={deck.beat}/>
     }
   </div>
-  <div class="choices">
+
+  // A space bar that's already down would press a button that got the focus, as it was let go.
+  <div
+    class="choices"
+    on.keydown={if event.repeat and event.key == " " { event.prevent_default() }}
+  >
     match game.side {
       :a => for command in answer_keys key command.id { <Choice command={command}/> }
       :b => {
