@@ -4,7 +4,7 @@ import ./band
 import ./composer { compose }
 import ./listening {
   FakeSpeaker, answer_takes, confirm_at, heading, listen, open_game, start_b_take, step_mark_to,
-  wait_for_return, wait_for_silence,
+  store_answers, wait_for_return, wait_for_silence,
 }
 import ./shelf { Shelf }
 import ./speaker { Speaker }
@@ -34,6 +34,15 @@ test "the picture shows where the song was due, and where it came back" {
   in_song = css(".lane:has(.due) .returned .note:first-child")
   expect tab.attribute(on_tape, "x") == "9" and tab.attribute(in_song, "x") == "12"
   expect tab.attribute(on_tape, "y") == "9" and tab.attribute(in_song, "y") == "9"
+}
+
+test "a screen reader is told how many beats in the song came back" {
+  (take_number, beats) = each((1, 12), (5, 24))
+  tab = open_game()
+  store_answers(tab, take_number - 1)
+  tab.click(if take_number == 1 { "Start taping" } else { "Go on with take {take_number}" })
+  answer_takes(tab, "c")
+  expect tab.name_of(css(".lane:has(.due)")) == "The song, which came back {beats} beats in"
 }
 
 // In the last take the song is due at beat 28, and returns at beat 26.
