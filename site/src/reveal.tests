@@ -3,11 +3,12 @@ import test_tabs { BrowserTab, css }
 import ./band
 import ./composer { compose }
 import ./listening {
-  FakeSpeaker, answer_takes, confirm_at, heading, listen, open_game, start_b_take, step_mark_to,
-  store_answers, wait_for_return, wait_for_silence,
+  FakeSpeaker, answer_takes, confirm_at, counter_digits, heading, listen, open_game, start_b_take,
+  step_mark_to, store_answers, wait_for_return, wait_for_silence,
 }
 import ./shelf { Shelf }
 import ./speaker { Speaker }
+import ./tape { Tape }
 
 with test_tabs, Speaker = FakeSpeaker {}
 
@@ -43,6 +44,50 @@ test "a screen reader is told how many beats in the song came back" {
   tab.click(if take_number == 1 { "Start taping" } else { "Go on with take {take_number}" })
   answer_takes(tab, "c")
   expect tab.name_of(css(".lane:has(.due)")) == "The song, which came back {beats} beats in"
+}
+
+// Every number that's seen or spoken as a place, as in "12 beats in", "at 12" or "beat 12".
+fn places(tab: BrowserTab) -> List<Int> {
+  slider = css(".slider")
+  spoken = if tab.count(slider) == 1 { tab.attribute(slider, "aria-valuetext") } else { none }
+  text = "{tab.screen()} {spoken else ""}".replace(",", " ").replace(")", " ")
+  words = text.replace("beats in", "beats-in ").words().list()
+  var found = List<Int>()
+  for i, word in words {
+    number = word.to_int() else continue
+    if words[i - 1] is "at" | "beat" or words.get(i + 1) == "beats-in" { found.push(number) }
+  }
+
+  found
+}
+
+// Each take is answered just as the song comes back, so the counter is at the reveal's one place.
+test "in every take on side A, the reveal numbers its place as the counter does" {
+  set_time_limit(120s)
+  tab = open_game()
+  tab.set_frame_rate(10)
+  tab.click("Start taping")
+  for cut in Tape(1).cuts {
+    if tab.is_visible("Next take") { tab.click("Next take") }
+    listen(cut.due() * 545ms + 300ms)
+    tab.click("Carried on")
+    counted = counter_digits(tab).to_int() else panic("an answered take has a reading")
+    expect places(tab) == [counted, counted]
+  }
+}
+
+test "and on side B, so do the mark and its reveal" {
+  set_time_limit(120s)
+  tab = start_b_take(1)
+  for gap in Tape(1).b_gaps {
+    if tab.is_visible("Next take") { tab.click("Next take") }
+    wait_for_silence(tab)
+    step_mark_to(tab, gap.returns)
+    counted = counter_digits(tab).to_int() else panic("a mark has a reading")
+    expect places(tab) == [counted, counted, counted]
+    tab.click("Confirm")
+    expect places(tab) == [counted, counted, counted]
+  }
 }
 
 // In the last take the song is due at beat 28, and returns at beat 26.
