@@ -93,7 +93,7 @@ pub view Comparison(song: Song, cut: Cut, take_beat: F64?, song_beat: F64?) {
     <small>"The song"</small>
     <Lane
       beats={beats}
-      label="The song, which came back at beat {returns + 1}"
+      label="The song, which came back {returns} beats in"
       playhead={song_beat}
     >
       <Phrases/>
