@@ -153,6 +153,29 @@ test "finished B sides are pooled, apart from unfinished ones and from any A sid
   expect tab.texts(css(".shelf [aria-current] small")) == ["7 of 8 marked"]
 }
 
+fn link_names(tab: BrowserTab) -> List<Text> {
+  List.filled_by(tab.count(css(".shelf a")), i => {
+    tab.name_of(css(".shelf li:nth-child({i / 2 + 1}) a:nth-of-type({i % 2 + 1})"))
+  })
+}
+
+// This runs in Chromium.
+test "tapes with one title are told apart by their numbers, which fit a small phone" {
+  set_time_limit(120s)
+  tab = open_game()
+  for number in [4, 12, 14, 99_999] {
+    tab.visit("/?tape={number}")
+    tab.click("Start taping")
+    answer_takes(tab, "c")
+  }
+
+  expect tab.texts(css(".shelf .title"))[..3] == List.filled(3, "Cherry Heartbeat")
+  expect tab.texts(css(".shelf .tape-label")) == ["Tape 4", "Tape 12", "Tape 14", "Tape 99999"]
+  expect Set.of(link_names(tab)).size == 8
+  tab.resize(320, 700)
+  expect not tab.overflows_horizontally(css("html, .shelf li, .shelf li > *"))
+}
+
 test "whatever the game saves is in the one area that outlasts a crash" {
   tab = after_one_miss()
   tab.visit("/?tape=2")
