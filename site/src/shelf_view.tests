@@ -176,6 +176,18 @@ test "tapes with one title are told apart by their numbers, which fit a small ph
   expect not tab.overflows_horizontally(css("html, .shelf li, .shelf li > *"))
 }
 
+test "on any shelf, each tape shows its number, and each link's name has it" (saved: Shelf) {
+  tab = open_game()
+  store_shelf(tab, saved)
+  names = link_names(tab)
+  expect names.size == 2 * saved.tapes.size and Set.of(names).size == names.size
+  for i, number in saved.tapes.keys() {
+    expect names[2 * i].contains("Tape {number}, Side A")
+    expect names[2 * i + 1].contains("Tape {number}, Side B")
+    expect tab.texts(css(".shelf .tape-label"))[i] == "Tape {number}"
+  }
+}
+
 test "whatever the game saves is in the one area that outlasts a crash" {
   tab = after_one_miss()
   tab.visit("/?tape=2")
