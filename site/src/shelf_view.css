@@ -22,7 +22,17 @@ li {
   background: var(--rule);
 }
 
-.title { padding-inline: 0.5rem; color: #233a8c; font: italic 700 1.05rem var(--font-label) }
+.label {
+  display: flex;
+  flex-wrap: wrap;
+  justify-content: space-between;
+  align-items: baseline;
+  column-gap: 0.5rem;
+  padding-inline: 0.5rem;
+}
+
+.tape-label { font-size: 0.8125rem; font-weight: 700 }
+.title { color: #233a8c; font: italic 700 1.05rem var(--font-label) }
 
 a {
   display: flex;

@@ -45,11 +45,16 @@ view Pooled(side: Side, count: Int, headline: Str) {
 
 view Spine(number: SongNumber, tape: ShelvedTape) {
   <li style.border-color="hsl({number * 47 % 360} 55% 52%)">
-    <span class="title">{tape.title}</span>
+    <div class="label">
+      <span class="title">{tape.title}</span>
+      <span class="tape-label">"Tape {number}"</span>
+    </div>
     for side in Side.all {
       shelved = TapeSide { number, side }
       <a href={game.address_of(shelved)} aria-current={if shelved == game.loaded { "page" }}>
-        <span><span class="sr-only">"{tape.title}, "</span>"Side {side.label} "</span>
+        <span>
+          <span class="sr-only">"{tape.title}, Tape {number}, "</span>"Side {side.label} "
+        </span>
         if tape.takes_done(side) == 0 {
           <em>"Not begun"</em>
         } else {

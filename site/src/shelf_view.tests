@@ -139,16 +139,16 @@ test "finished B sides are pooled, apart from unfinished ones and from any A sid
   expect tab.texts(css(".shelf p"))
     == ["Side A. Over 2 finished tapes, the tune in your head keeps time.", pooled]
   expect tab.texts(css(".shelf a")) == [
-    "One, Side A Not begun",
-    "One, Side B Keeps time",
-    "Two, Side A 10 of 10",
-    "Two, Side B About 9% fast",
-    "Three, Side A Not begun",
-    "Three, Side B 7 of 8 marked",
-    "Four, Side A 10 of 10",
-    "Four, Side B Not begun",
+    "One, Tape 1, Side A Not begun",
+    "One, Tape 1, Side B Keeps time",
+    "Two, Tape 2, Side A 10 of 10",
+    "Two, Tape 2, Side B About 9% fast",
+    "Three, Tape 3, Side A Not begun",
+    "Three, Tape 3, Side B 7 of 8 marked",
+    "Four, Tape 4, Side A 10 of 10",
+    "Four, Tape 4, Side B Not begun",
   ]
-  tab.click("Three, Side B 7 of 8 marked")
+  tab.click("Three, Tape 3, Side B 7 of 8 marked")
   expect tab.address() == "/?tape=3&side=b" and tab.is_visible("Go on with take 8")
   expect tab.texts(css(".shelf [aria-current] small")) == ["7 of 8 marked"]
 }
