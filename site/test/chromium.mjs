@@ -10,7 +10,7 @@ const types = { ".html": "text/html", ".js": "text/javascript", ".css": "text/cs
 
 // Runs `prepare` in the page before its own code and `play` once it has loaded, and returns what
 // `play` does. Both are sent as text, so they can't use the script's other names. A `phone`
-// gives the width of its screen.
+// gives the width of its screen, and may give the `fontSize` that its browser is set to.
 export const runInPage = (address, prepare, play, phone) =>
   withProfile((visit) => visit(address, prepare, play, phone));
 
@@ -38,8 +38,9 @@ async function visit(profile, url, prepare, play, phone) {
     const { sessionId } = await send("Target.attachToTarget", { targetId, flatten: true });
     const tell = (method, params) => send(method, params, sessionId);
     await tell("Page.enable");
-    const screen = { ...phone, height: 700, deviceScaleFactor: 1, mobile: true };
+    const screen = { width: phone?.width, height: 700, deviceScaleFactor: 1, mobile: true };
     if (phone) await tell("Emulation.setDeviceMetricsOverride", screen);
+    if (phone?.fontSize) await tell("Page.setFontSizes", { fontSizes: { standard: phone.fontSize } });
     await tell("Page.addScriptToEvaluateOnNewDocument", { source: `(${prepare})()` });
     await Promise.all([next("Page.loadEventFired"), tell("Page.navigate", { url })]);
     const { result, exceptionDetails } = await tell("Runtime.evaluate", {
