@@ -48,8 +48,10 @@ main {
 .room h1 em { color: var(--lamp) }
 .room hgroup p { margin-top: 0.75rem; font-size: 1.05rem; color: #cfc6d8 }
 
-/* The paper insert from a cassette's case. */
+/* The paper insert from a cassette's case. What's in it is rearranged by its width in rem, so that
+   large text counts as a narrow screen. */
 .inlay {
+  container-type: inline-size;
   display: grid;
   grid-template-columns: minmax(0, 1fr);
   gap: 0.9rem;
@@ -74,7 +76,7 @@ main {
 .has-flags { padding: 1.2rem 0 1rem }
 
 .controls { display: flex; flex-wrap: wrap; gap: 0.6rem }
-.controls button { min-height: 2.75rem; padding-inline: 1.1rem; font-size: 1rem }
+.controls button { min-height: 2.75rem; padding-inline: 1.1rem; font-size: 1rem; white-space: normal }
 .controls button:not(.primary) { color: var(--ink); background: var(--paper-shade) }
 .controls button:not(.primary):hover { background: var(--rule) }
 
@@ -84,5 +86,9 @@ main {
   .room hgroup p { margin-top: 0.3rem; font-size: 0.85rem }
   .inlay { padding: 1.75rem 0.9rem 1rem }
   .inlay h2 { font-size: 1.35rem }
-  .controls button { flex: 1 1 auto }
+  .controls button { flex: 1 1 auto; max-width: 100%; height: auto }
+}
+
+@container (width < 16.75rem) {
+  .controls button { padding-inline: 0.5rem }
 }

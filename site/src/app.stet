@@ -71,7 +71,7 @@ view Page() {
         </p>
       }
       if saved.loss is some(loss) {
-        <p class="alert warning" role="alert">{wording.describe_loss(loss)}</p>
+        <p class="alert danger" role="alert">{wording.describe_loss(loss)}</p>
       }
       match game.screen {
         :learning => <LearnScreen/>

@@ -201,7 +201,7 @@ test "every text that a save lost something of is kept, and clearing leaves none
   tab.store(:unsent, "shelf", each<Text>(saved_text(tab), texts[1], "[{entry(1)}"))
   tab.set_storage_full(each(false, true))
   clear_shelf(tab)
-  expect all_stored(tab).all(text => text == `{"tapes":[]}`) and not tab.is_visible(css(".warning"))
+  expect all_stored(tab).all(text => text == `{"tapes":[]}`) and not tab.is_visible(css(".alert"))
   tab.reload()
   expect not tab.is_visible("Your shelf") and notices(tab) == []
 }

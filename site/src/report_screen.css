@@ -45,3 +45,10 @@ figcaption { margin: 0; color: inherit }
   .drift-row { grid-template-columns: 2.9rem minmax(0, 1fr) 2.7rem }
   .amount small { font-size: 0 }
 }
+
+/* Here the lamps get a line of their own, and the axis's words reach past its ends. */
+@container (width < 19rem) {
+  .meter { grid-template-columns: 1fr auto; row-gap: 0.2rem }
+  .lamps { grid-row: 2; grid-column: 1 / -1 }
+  .axis { margin-inline: -1.25rem }
+}

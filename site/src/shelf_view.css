@@ -1,11 +1,11 @@
 .shelf { display: grid; gap: 0.5rem; margin-top: 2rem; background: none }
-header { display: flex; justify-content: space-between; align-items: center }
+header { display: flex; flex-wrap: wrap; justify-content: space-between; align-items: center }
 h2 { font: 700 1.3rem var(--font-heading) }
 p { color: #cfc6d8 }
 
 ul {
   display: grid;
-  grid-template-columns: repeat(auto-fill, minmax(16rem, 1fr));
+  grid-template-columns: repeat(auto-fill, minmax(min(100%, 16rem), 1fr));
   gap: 0.5rem;
   margin: 0.4rem 0 0;
   padding: 0;
@@ -36,8 +36,10 @@ li {
 
 a {
   display: flex;
+  flex-wrap: wrap;
   justify-content: space-between;
   align-items: baseline;
+  column-gap: 0.5rem;
   padding: 0.4rem 0.5rem;
   border-radius: 0.25rem;
   color: inherit;

@@ -44,3 +44,15 @@
   .said::before { content: "You said "; text-transform: none }
   button { width: 2.75rem; height: 2.75rem; margin: 0 }
 }
+
+/* With large text, two lines aren't enough. */
+@container (width < 16.75rem) {
+  .log :global(tbody tr) {
+    grid-template-areas:
+      "number result hear"
+      "happened happened hear"
+      "talk talk hear"
+      "given given hear";
+    grid-template-columns: 4em 1fr auto;
+  }
+}

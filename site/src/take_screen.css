@@ -1,7 +1,9 @@
 .counter {
   display: flex;
+  flex-wrap: wrap;
   justify-content: space-between;
   align-items: center;
+  gap: 0.2rem 0;
   margin-bottom: -0.6rem;
   color: var(--faded-ink);
   font-size: 0.75rem;
