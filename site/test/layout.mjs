@@ -69,6 +69,23 @@ async function playBothSides() {
     inner.left >= outer.left + margin && inner.right <= outer.right - margin &&
     inner.top >= outer.top && inner.bottom <= outer.bottom;
 
+  // The ratio of the light in an element's words to that in the nearest solid color behind them.
+  function contrast(element) {
+    const pen = new OffscreenCanvas(1, 1).getContext("2d");
+    const paint = (color) => {
+      pen.reset();
+      pen.fillStyle = color;
+      pen.fillRect(0, 0, 1, 1);
+      return pen.getImageData(0, 0, 1, 1).data;
+    };
+    let behind = element;
+    while (paint(getComputedStyle(behind).backgroundColor)[3] < 255) behind = behind.parentElement;
+    const lights = [getComputedStyle(element).color, getComputedStyle(behind).backgroundColor]
+      .map(paint)
+      .map(([r, g, b]) => 0.05 + 0.21 * (r / 255) ** 2.2 + 0.72 * (g / 255) ** 2.2 + 0.07 * (b / 255) ** 2.2);
+    return Math.max(...lights) / Math.min(...lights);
+  }
+
   // A dialog or a toast is a layer of its own, which is meant to cover the page.
   async function look(screen, layer = document.querySelector("main")) {
     for (const animation of document.getAnimations()) animation.cancel();
@@ -91,6 +108,10 @@ async function playBothSides() {
       for (const other of ink.slice(0, i)) {
         if (touch(box, other.box)) report(`${name} touches ${other.name}`);
       }
+    }
+
+    for (const element of new Set(ink.map((it) => it.element))) {
+      if (!element.closest("svg") && contrast(element) < 3) report(`"${element.textContent}" is too faint`);
     }
 
     for (const meter of all(".lamps")) {
