@@ -72,6 +72,9 @@ main {
 .inlay p { font-size: 1rem }
 .inlay hgroup p { color: var(--faded-ink) }
 
+/* A toast is light, and would otherwise inherit the room's pale words. */
+.toast { color: var(--ink) }
+
 /* Side B's pictures have a label above them and another below. */
 .has-flags { padding: 1.2rem 0 1rem }
 
