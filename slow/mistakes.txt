@@ -322,3 +322,33 @@ $ stet test site/src/take_screen.tests --only "holding it"
 - if not event.repeat { game.confirm_mark() }
 + game.confirm_mark()
 $ stet test site/src/take_screen.tests --only "down before"
+
+* damage: a tape with a damaged number pushes out the real one
+@ damage.stet
+- is some(earlier) and is_own(number, earlier) { continue }
++ is some(earlier) and not is_own(number, earlier) { continue }
+$ stet test site/src/damage.tests --only "whichever comes first"
+
+* damage: a lost tape isn't counted
+@ damage.stet
+- if lost > 0 { :tapes(lost) }
++ if lost > 1 { :tapes(lost) }
+$ stet prove site/src/damage.stet
+
+* damage: marks with a damaged name read as none
+@ damage.stet
+- fields.size > 2
++ fields.size > 3
+$ stet test site/src/damage.tests --only "one wrong byte"
+
+* damage: clearing leaves a second kept copy
+@ saved.stet
+- kept.starts_with("{key}.")
++ kept is "shelf.unread" | "shelf.replaced"
+$ stet test site/src/damage.tests --only "clearing leaves none"
+
+* layout: a listed take keeps to two lines with large text
+@ take_log.css
+- (width < 16.75rem)
++ (width < 1rem)
+$ stet build && SITE=site/tmp/site site/test/layout.mjs
