@@ -91,11 +91,7 @@ pub view Comparison(song: Song, cut: Cut, take_beat: F64?, song_beat: F64?) {
     </Lane>
     <Ribbon beats={beats} top={due} bottom={returns}/>
     <small>"The song"</small>
-    <Lane
-      beats={beats}
-      label="The song, which came back {returns} beats in"
-      playhead={song_beat}
-    >
+    <Lane beats={beats} label="The song, which came back {returns} beats in" playhead={song_beat}>
       <Phrases/>
       <Notes song={song} from={0} to={leaves} playhead={song_beat}/>
       <Notes class="unheard" song={song} from={leaves} to={song_beats} playhead={song_beat}/>
