@@ -1,8 +1,8 @@
 import test_tabs { BrowserTab, css, wait }
 import ./listening {
   FakeSpeaker, answer_takes, counter_digits, listen, open_game, start_b_take, step_mark_to,
-  store_answers, store_marks, wait_for_silence,
 }
+import ./shelves { answered, marked, store_shelf }
 import ./speaker { Speaker }
 
 with test_tabs, Speaker = FakeSpeaker {}
@@ -78,7 +78,7 @@ test "an early answer lets it follow the rest of the take" {
 test "another tab's answer doesn't set it counting while he talks" {
   tab = open_game()
   tab.click("Start taping")
-  store_answers(tab, 1)
+  store_shelf(tab, [answered(1, 1)])
   expect readings(tab, 10s) == counting(0, 5) + ["--"] + counting(12, 18)
 }
 
@@ -92,14 +92,14 @@ test "it jumps with the song in an uncovered replay" {
 
 test "it follows a take that's heard again from either report" {
   tab = open_game()
-  store_answers(tab, 10)
+  store_shelf(tab, [answered(1, 10)])
   tab.click("Hear take 5")
   expect readings(tab, 19s) == counting(0, 25) + counting(24, 30)
   tab.click("Hear take 10")
   tab.click("Stop take 10")
   expect counter_digits(tab) == "--"
   tab.click("Flip the tape")
-  store_marks(tab, List.filled(8, 1))
+  store_shelf(tab, [marked(1, List.filled(8, 1))])
   tab.click("Hear take 4")
   expect readings(tab, 19s) == counting(0, 32)
 }
@@ -108,7 +108,7 @@ test "it follows a take that's heard again from either report" {
 test "the report keeps the last reading, unless opening it stopped the sound" {
   (pause, digits) = each((0s, "--"), (5s, "32"))
   tab = open_game()
-  store_answers(tab, 9)
+  store_shelf(tab, [answered(1, 9)])
   tab.click("Go on with take 10")
   answer_takes(tab, "b")
   listen(pause)

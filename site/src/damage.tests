@@ -1,12 +1,10 @@
 import json
 import test_tabs { BrowserTab, TabStorageArea, css, role }
-import ./drift { Mark }
 import ./listening { FakeSpeaker, answer_takes, confirm_at, listen, open_game }
-import ./reading { Answer }
 import ./shelf { Shelf, ShelvedTape }
+import ./shelves { answered, marked_right, shelf_with }
 import ./song { SongNumber }
 import ./speaker { Speaker }
-import ./tape { Tape }
 
 with Speaker = FakeSpeaker {}
 
@@ -78,16 +76,6 @@ test "a shelf that's cut off half way is empty, says so, and can be begun again"
   expect all_stored(tab).has(damaged)
 }
 
-// A tape with its first few takes done on both sides.
-fn begun(number: SongNumber, takes: Size) -> ShelvedTape {
-  tape = Tape(number)
-  ShelvedTape {
-    title: tape.song.title,
-    answers: tape.cuts[..takes].map(cut => Answer { cut, said: cut.outcome() }),
-    marks: tape.b_gaps[..takes].map(gap => Mark { gap, beat: gap.returns }),
-  }
-}
-
 type Field = title | answers | cut | gap | leaves | returns | talk | said | marks | beat
 
 table Junk | text: Str {
@@ -107,9 +95,17 @@ type Harm =
   | number_of_tape_2
   | replaced(Junk)
 
-// Tape `number` as it's saved, with as many takes done on each side as its number.
+// Tape `number`, with as many takes right on each side as its number.
+fn whole_tape(number: SongNumber) -> ShelvedTape {
+  shelf_with([
+    answered(number, number, head: :paced(100)),
+    marked_right(number, number),
+  ]).tapes[number]
+}
+
+// That tape as it's saved.
 fn entry(number: SongNumber, harm: Harm? = none) -> Text {
-  tape = json.encode(begun(number, number))
+  tape = json.encode(whole_tape(number))
   (key, value) = match harm {
     none => ("{number}", tape)
     some(:wrong_value(field, junk)) =>
@@ -130,7 +126,7 @@ fn rename_last(tape: Str, field: Field, name: Str) -> Text {
   "{parts[..parts.size - 1].join("\"{field.name}\"")}\"{name}\"{parts[parts.size - 1]}"
 }
 
-fn shelf_of(entries: [Text]) -> Text { `{"tapes":[` + entries.join(",") + `]}` }
+fn shelf_text(entries: [Text]) -> Text { `{"tapes":[` + entries.join(",") + `]}` }
 
 fn open_with(area: TabStorageArea, text: Str) -> BrowserTab {
   tab = open_game(address: "/?tape=2")
@@ -147,7 +143,7 @@ test "whatever harm comes to some tapes, the rest are kept whole and the loss is
   is_earlier: Bool,
 ) with test_tabs {
   harms: List<(SongNumber, Harm?)> = [(1, to_1), (2, none), (3, to_3), (4, to_4)]
-  text = shelf_of(harms.map(((number, harm)) => entry(number, harm: harm)))
+  text = shelf_text(harms.map(((number, harm)) => entry(number, harm: harm)))
   kept = harms.filter(it => it.1 is none).map(it => it.0)
   tab = open_with(if is_earlier { :local } else { :unsent }, text)
   expect shelved_sides(tab) == kept.flat_map(n => ["{n} of {n} so far", "{n} of 8 marked"])
@@ -160,7 +156,7 @@ test "whatever harm comes to some tapes, the rest are kept whole and the loss is
 
 test "text that can't be split into tapes gives an empty shelf, and not an earlier version's"
     with test_tabs {
-  whole = shelf_of([entry(1), entry(2)])
+  whole = shelf_text([entry(1), entry(2)])
   text = each<Text>(
     "",
     "null",
@@ -173,7 +169,7 @@ test "text that can't be split into tapes gives an empty shelf, and not an earli
     whole.first_bytes(whole.size - 1),
     "{whole}]",
   )
-  tab = open_with(:local, shelf_of([entry(3)]))
+  tab = open_with(:local, shelf_text([entry(3)]))
   tab.store(:unsent, "shelf", text)
   listen(300ms)
   expect tab.count(css(".shelf li")) == 0 and notices(tab) == [shelf_lost]
@@ -182,13 +178,13 @@ test "text that can't be split into tapes gives an empty shelf, and not an earli
 // The last text is readable, but has a field that this version would drop.
 test "every text that a save lost something of is kept, and clearing leaves none" with test_tabs {
   set_time_limit(120s)
-  tab = open_with(:local, shelf_of([entry(2), entry(3, harm: :misspelled(:said))]))
+  tab = open_with(:local, shelf_text([entry(2), entry(3, harm: :misspelled(:said))]))
   tab.store(:local, "shelf.unread", entry(1))
   tab.store(:local, "shelf.replaced", entry(1))
   texts = [
-    shelf_of([entry(1, harm: :misspelled(:marks)), entry(2)]),
-    shelf_of([entry(2), entry(4, harm: :wrong_value(:beat, :too_big))]),
-    shelf_of([entry(2).replace(`"title"`, `"stars":5,"title"`)]),
+    shelf_text([entry(1, harm: :misspelled(:marks)), entry(2)]),
+    shelf_text([entry(2), entry(4, harm: :wrong_value(:beat, :too_big))]),
+    shelf_text([entry(2).replace(`"title"`, `"stars":5,"title"`)]),
   ]
   for text in texts {
     tab.store(:unsent, "shelf", text)
@@ -207,9 +203,9 @@ test "every text that a save lost something of is kept, and clearing leaves none
 }
 
 test "damage that only a save comes upon is told, until the next save" with test_tabs {
-  tab = open_with(:unsent, shelf_of([entry(1), entry(2)]))
+  tab = open_with(:unsent, shelf_text([entry(1), entry(2)]))
   tab.click("Go on with take 3")
-  damaged = shelf_of([entry(1, harm: :replaced(:nothing)), entry(2), entry(3)])
+  damaged = shelf_text([entry(1, harm: :replaced(:nothing)), entry(2), entry(3)])
   tab.store(:unsent, "shelf", damaged, is_heard: false)
   answer_takes(tab, "a")
 
@@ -222,10 +218,10 @@ test "damage that only a save comes upon is told, until the next save" with test
 }
 
 test "every tab is told, and goes on taping, until one of them saves a mark" with test_tabs {
-  tab = open_with(:unsent, shelf_of([entry(1), entry(2)]))
+  tab = open_with(:unsent, shelf_text([entry(1), entry(2)]))
   marking = open_game(address: "/?tape=2&side=b")
   marking.click("Go on with take 3")
-  tab.store(:unsent, "shelf", shelf_of([entry(1, harm: :misspelled(:gap)), entry(2)]))
+  tab.store(:unsent, "shelf", shelf_text([entry(1, harm: :misspelled(:gap)), entry(2)]))
   listen(300ms)
   expect notices(tab) == [one_tape_lost] and notices(marking) == [one_tape_lost]
   confirm_at(marking, 20)
@@ -235,7 +231,7 @@ test "every tab is told, and goes on taping, until one of them saves a mark" wit
 }
 
 test "the notice outlasts an answer that couldn't be saved" with test_tabs {
-  damaged = shelf_of([entry(1, harm: :misspelled(:gap)), entry(2)])
+  damaged = shelf_text([entry(1, harm: :misspelled(:gap)), entry(2)])
   tab = open_with(:unsent, damaged)
   tab.set_storage_full(true)
   tab.click("Go on with take 3")
@@ -255,12 +251,12 @@ test "a shelf that can't be read can be cleared" with test_tabs {
 }
 
 test "a bare address doesn't guess at a side that the damage hides" with test_tabs {
-  whole = shelf_of([entry(1), entry(2)])
+  whole = shelf_text([entry(1), entry(2)])
   tab = open_with(
     :unsent,
     each<Text>(
       whole.replace(`]]}`, `]],"answered_last":{"number":1,"side":"c"}}`),
-      shelf_of([entry(1), entry(2), entry(3, harm: :misspelled(:title))]),
+      shelf_text([entry(1), entry(2), entry(3, harm: :misspelled(:title))]),
     ),
   )
   tab.visit("/")
@@ -274,20 +270,20 @@ test "an undamaged shelf is read as it was saved" (shelf: Shelf) {
 
 test "a tape whose number has become another's doesn't take its place, whichever comes first" {
   stray = entry(1, harm: :number_of_tape_2)
-  found = salvage(shelf_of(each([stray, entry(2)], [entry(2), stray])))
-  expect found.shelf.tapes.values() == [begun(2, 2)] and found.loss == :tapes(1)
+  found = salvage(shelf_text(each([stray, entry(2)], [entry(2), stray])))
+  expect found.shelf.tapes.values() == [whole_tape(2)] and found.loss == :tapes(1)
 }
 
 test "no one wrong byte in a tape costs another, unless the text can't be split" {
   (before, middle, after) = (entry(1), entry(2), entry(3))
   at = each(0..middle.size)
   damaged = middle[..at] + each("", "1", "3", "x", `"`, "]") + middle[at + 1..]
-  found = salvage(shelf_of([before, damaged, after]))
+  found = salvage(shelf_text([before, damaged, after]))
   if found.loss == :whole_shelf {
     expect json.parse(damaged) fails _
     return
   }
 
-  expect found.shelf.tapes.get(1) == begun(1, 1) and found.shelf.tapes.get(3) == begun(3, 3)
+  expect found.shelf.tapes.get(1) == whole_tape(1) and found.shelf.tapes.get(3) == whole_tape(3)
   expect found.loss is not none or found.shelf.tapes.values()[1].marks.size == 2
 }

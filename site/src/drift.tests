@@ -1,12 +1,6 @@
+import ./shelves { marks_for }
 import ./song { SongNumber }
 import ./tape { Tape }
-
-// Each pair is the beats of talk and the beats ahead. He always cuts in 4 beats into the song.
-fn marks_for(takes: [(Int, Int)]) -> List<Mark> {
-  takes.map(((talk, ahead)) => {
-    Mark { gap: Gap { leaves: 4, returns: 4 + talk }, beat: 4 + talk + ahead }
-  })
-}
 
 test "half a point of drift is rounded away from zero" {
   gap = Gap { leaves: 5, returns: 21 }

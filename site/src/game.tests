@@ -1,9 +1,8 @@
 import json
 import test_tabs { css, wait }
 import ./composer { compose }
-import ./listening {
-  FakeSpeaker, confirm_at, heading, listen, open_game, store_answers, store_marks,
-}
+import ./listening { FakeSpeaker, confirm_at, heading, listen, open_game }
+import ./shelves { answered, marked, marked_right, store_shelf }
 import ./speaker { Speaker }
 
 with test_tabs, Speaker = FakeSpeaker {}
@@ -20,10 +19,10 @@ test "only side=b names side B, which has the same song" {
 }
 
 test "the tape can be flipped however far its sides have got, and that silences it" {
-  (answered, side_a) = each((0, "Start taping"), (3, "Go on with take 4"), (10, "Tape a new song"))
+  (done, side_a) = each((0, "Start taping"), (3, "Go on with take 4"), (10, "Tape a new song"))
   tab = open_game()
-  store_answers(tab, answered)
-  tab.click(if answered == 10 { "Hear take 10" } else { "Play the song" })
+  store_shelf(tab, [answered(1, done)])
+  tab.click(if done == 10 { "Hear take 10" } else { "Play the song" })
   tab.click("Flip the tape")
   expect tab.address() == "/?tape=1&side=b" and tab.is_visible("Start taping")
   expect Speaker.stop.calls.size == 1
@@ -33,7 +32,7 @@ test "the tape can be flipped however far its sides have got, and that silences 
 
 test "going back to side B from a take that only side A has ends that take" {
   tab = open_game(address: "/?tape=1&side=b")
-  store_answers(tab, 9)
+  store_shelf(tab, [answered(1, 9)])
   tab.click("Flip the tape")
   tab.click("Go on with take 10")
   listen(1s)
@@ -100,9 +99,9 @@ test "the bare address follows answers that come back just after the page opens"
   tab = open_game()
   tab.store(:unsent, "shelf", old_shelf([(2, 1)]))
   tab.visit("/")
-  store_marks(tab, [0, 0, 0])
+  store_shelf(tab, [marked(1, [0, 0, 0])])
   expect tab.address() == "/?tape=1&side=b" and tab.is_visible("Go on with take 4")
-  store_marks(tab, List.filled(8, 0))
+  store_shelf(tab, [marked_right(1, 8)])
   expect not tab.address().starts_with("/?tape=1&") and tab.is_visible("Start taping")
 }
 
@@ -118,6 +117,6 @@ test "but no save takes away a tape that was named, chosen, played or looked at 
   if button is some(label) { tab.click(label) }
   wait(pause)
   before = tab.address()
-  store_marks(tab, [0])
+  store_shelf(tab, [marked(1, [0])])
   expect tab.address() == before
 }

@@ -1,11 +1,7 @@
 // Helpers for page tests.
-import json
 import test_tabs { BrowserTab, css, open_tab, wait }
-import ./drift { Mark }
-import ./reading { Answer }
-import ./shelf { Shelf }
+import ./shelves { marked_right, store_shelf }
 import ./speaker { Speaker }
-import ./tape { Tape }
 
 // This speaker keeps time by the test's clock.
 pub data FakeSpeaker { works: Bool = true, started: Moment = Moment.epoch() }
@@ -65,32 +61,10 @@ pub fn finish_tape(tab: BrowserTab, letters: Str) {
   tab.click("See how your head runs")
 }
 
-// Saves a shelf on which tape 1's first takes were all called slips back, as another tab would.
-pub fn store_answers(tab: BrowserTab, count: Size) {
-  var saved = Shelf {}
-  for i, cut in Tape(1).cuts[..count] { saved.record(1, "Tape 1", i, Answer { cut, said: :back }) }
-  store_shelf(tab, saved)
-}
-
-// The same for marks on its side B, each of which is this many beats ahead.
-pub fn store_marks(tab: BrowserTab, ahead: [Int]) {
-  var saved = Shelf {}
-  for i, gap in Tape(1).b_gaps[..ahead.size] {
-    saved.record_mark(1, "Tape 1", i, Mark { gap, beat: gap.returns + ahead[i] })
-  }
-
-  store_shelf(tab, saved)
-}
-
-pub fn store_shelf(tab: BrowserTab, saved: Shelf) {
-  tab.store(:unsent, "shelf", json.encode(saved))
-  listen(300ms)
-}
-
 // Starts a take of tape 1's side B, after right marks on the earlier ones.
 pub fn start_b_take(number: Int) -> BrowserTab {
   tab = open_game(address: "/?tape=1&side=b")
-  store_marks(tab, List.filled(number - 1, 0))
+  store_shelf(tab, [marked_right(1, number - 1)])
   tab.click(if number == 1 { "Start taping" } else { "Go on with take {number}" })
   tab
 }

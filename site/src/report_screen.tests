@@ -1,7 +1,8 @@
 import test_tabs { css }
 import ./band
 import ./composer { compose }
-import ./listening { FakeSpeaker, confirm_at, finish_tape, heading, open_game, store_marks }
+import ./listening { FakeSpeaker, confirm_at, finish_tape, heading, open_game }
+import ./shelves { marked, store_shelf }
 import ./speaker { Speaker }
 
 with test_tabs, Speaker = FakeSpeaker {}
@@ -83,7 +84,7 @@ test "a link plays side B's eight takes in any browser, and the marks are read" 
 // 21, 24, 26, 16, 21, 21 and 17.
 test "side B's report pictures the drifts around zero, and shows which were dropped" {
   tab = open_game(address: "/?tape=1&side=b")
-  store_marks(tab, [1, 1, 0, -5, 1, 1, 1, 2])
+  store_shelf(tab, [marked(1, [1, 1, 0, -5, 1, 1, 1, 2])])
   expect heading(tab) == "The tune in your head runs about 7% fast"
   expect tab.texts(css(".score")) == ["1 of 8 right on the beat"]
   expect tab.texts(css(".drift > :first-child")) == [4, 3, 1, 6, 2, 5, 7, 8].map(n => "Take {n}")
@@ -104,6 +105,6 @@ test "each other kind of marker gets their own verdict" {
     ([2, -2, 2, -2, 2, -2, 2, -2], "is hard to pin down"),
   )
   tab = open_game(address: "/?tape=1&side=b")
-  store_marks(tab, ahead)
+  store_shelf(tab, [marked(1, ahead)])
   expect heading(tab) == "The tune in your head {verdict}"
 }

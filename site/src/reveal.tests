@@ -4,9 +4,10 @@ import ./band
 import ./composer { compose }
 import ./listening {
   FakeSpeaker, answer_takes, confirm_at, counter_digits, heading, listen, open_game, start_b_take,
-  step_mark_to, store_answers, wait_for_return, wait_for_silence,
+  step_mark_to, wait_for_return, wait_for_silence,
 }
 import ./shelf { Shelf }
+import ./shelves { answered, store_shelf }
 import ./speaker { Speaker }
 import ./tape { Tape }
 
@@ -40,7 +41,7 @@ test "the picture shows where the song was due, and where it came back" {
 test "a screen reader is told how many beats in the song came back" {
   (take_number, beats) = each((1, 12), (5, 24))
   tab = open_game()
-  store_answers(tab, take_number - 1)
+  store_shelf(tab, [answered(1, take_number - 1)])
   tab.click(if take_number == 1 { "Start taping" } else { "Go on with take {take_number}" })
   answer_takes(tab, "c")
   expect tab.name_of(css(".lane:has(.due)")) == "The song, which came back {beats} beats in"

@@ -1,16 +1,12 @@
 import json
 import test_tabs { BrowserTab, css, wait }
 import ./listening {
-  FakeSpeaker, answer_takes, confirm_at, start_b_take, step_mark_to, wait_for_silence, finish_tape,
-  heading, listen, open_game, store_answers, store_shelf, wait_for_return,
+  FakeSpeaker, answer_takes, confirm_at, finish_tape, heading, listen, open_game, start_b_take,
+  step_mark_to, wait_for_return, wait_for_silence,
 }
-import ./cut { Gap }
-import ./drift { Mark }
-import ./heads { Head }
-import ./reading { Answer }
 import ./shelf { Shelf }
+import ./shelves { Played, answered, marked, marked_right, marks_for, shelf_with, store_shelf }
 import ./speaker { Speaker }
-import ./tape { Tape }
 
 with test_tabs, Speaker = FakeSpeaker {}
 
@@ -96,46 +92,31 @@ test "a finished tape can be shared, left for a new one and opened again" {
 }
 
 test "finished tapes are read together" {
-  var saved = Shelf {}
-  for (number, pace, takes) in [(1, 80, 10), (2, 80, 10), (3, 130, 9), (4, 130, 9)] {
-    for i, cut in Tape(number).cuts[..takes] {
-      saved.record(number, "Tape {number}", i, Answer { cut, said: Head.paced(pace).answer(cut) })
-    }
-  }
-
   tab = open_game()
-  tab.store(:unsent, "shelf", json.encode(saved))
+  finished = [1, 2].map(number => answered(number, 10, head: :paced(80)))
+  store_shelf(tab, finished + [3, 4].map(number => answered(number, 9, head: :paced(130))))
   expect tab.is_visible("Over 2 finished tapes, the tune in your head runs slow.")
 }
 
 test "finished B sides are pooled, apart from unfinished ones and from any A side" {
-  var saved = Shelf {}
-  for i, gap in Tape(1).b_gaps {
-    saved.record_mark(1, "One", i, Mark { gap, beat: gap.returns })
-  }
-
+  var sides: List<Played> = [Played { ..marked_right(1, 8), title: "One" }]
   tab = open_game()
-  store_shelf(tab, saved)
+  store_shelf(tab, sides)
   expect tab.has_text(css(".shelf p"), "only a hint") and tab.count(css(".shelf p")) == 1
 
   // The drifts are 7, 7, 8, 8, 10, 11, 13 and 14.
-  for i, (talk, ahead) in [(14, 1), (15, 1), (12, 1), (13, 1), (20, 2), (18, 2), (16, 2), (14, 2)] {
-    gap = Gap { leaves: 4, returns: 4 + talk }
-    saved.record_mark(2, "Two", i, Mark { gap, beat: gap.returns + ahead })
-  }
-
-  store_shelf(tab, saved)
+  fast = marks_for([(14, 1), (15, 1), (12, 1), (13, 1), (20, 2), (18, 2), (16, 2), (14, 2)])
+  sides.push(Played { number: 2, title: "Two", marks: fast })
+  store_shelf(tab, sides)
   pooled = "Side B. Over 2 finished tapes, the tune in your head runs about 4% fast."
   expect tab.texts(css(".shelf p")) == [pooled]
 
-  for i, gap in Tape(3).b_gaps[..7] { saved.record_mark(3, "Three", i, Mark { gap, beat: 31 }) }
+  sides.push(Played { ..marked(3, List.filled(7, 5)), title: "Three" })
   for (number, title) in [(2, "Two"), (4, "Four")] {
-    for i, cut in Tape(number).cuts {
-      saved.record(number, title, i, Answer { cut, said: cut.outcome() })
-    }
+    sides.push(Played { ..answered(number, 10, head: :paced(100)), title })
   }
 
-  store_shelf(tab, saved)
+  store_shelf(tab, sides)
   expect tab.texts(css(".shelf p"))
     == ["Side A. Over 2 finished tapes, the tune in your head keeps time.", pooled]
   expect tab.texts(css(".shelf a")) == [
@@ -178,7 +159,8 @@ test "tapes with one title are told apart by their numbers, which fit a small ph
 
 test "on any shelf, each tape shows its number, and each link's name has it" (saved: Shelf) {
   tab = open_game()
-  store_shelf(tab, saved)
+  tab.store(:unsent, "shelf", json.encode(saved))
+  listen(300ms)
   names = link_names(tab)
   expect names.size == 2 * saved.tapes.size and Set.of(names).size == names.size
   for i, number in saved.tapes.keys() {
@@ -228,7 +210,7 @@ test "whatever a tab is doing, it stops taping for good once any of its answers 
   set_time_limit(120s)
   (given, left) = each((1, 0), (3, 0), (3, 1), (3, 2))
   tab = open_game()
-  store_answers(tab, given - 1)
+  store_shelf(tab, [answered(1, given - 1)])
   tab.click(if given == 1 { "Start taping" } else { "Go on with take {given}" })
   answer_takes(tab, "b")
   if each(none, some("Next take"), some("Hear what he covered"), some("Play the song"))
@@ -239,7 +221,7 @@ test "whatever a tab is doing, it stops taping for good once any of its answers 
   is_playing = css(`.key.record[y="55"]`)
   expect tab.count(is_playing) == 1
   for count in [left, given] {
-    store_answers(tab, count)
+    store_shelf(tab, [answered(1, count)])
     expect heading(tab) == "First, learn “Velvet Parade”"
     expect tab.count(is_playing) == 0 and Speaker.stop.calls.size == 1
   }
@@ -267,11 +249,7 @@ test "a tab that has missed another's mark or clearing can't confirm over it" {
   tab = start_b_take(2)
   wait_for_silence(tab)
   step_mark_to(tab, 7)
-  var other = Shelf {}
-  for i, gap in Tape(1).b_gaps[..marks] {
-    other.record_mark(1, "Tape 1", i, Mark { gap, beat: gap.returns })
-  }
-
+  other = shelf_with([marked_right(1, marks)])
   tab.store(:unsent, "shelf", json.encode(other), is_heard: false)
   plays = Speaker.play.calls.size
   tab.click("Confirm")

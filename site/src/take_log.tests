@@ -1,20 +1,21 @@
 import test_tabs { BrowserTab, css }
 import ./band
 import ./composer { compose }
-import ./listening { FakeSpeaker, heading, listen, open_game, store_answers, store_marks }
+import ./listening { FakeSpeaker, heading, listen, open_game }
+import ./shelves { answered, marked, store_shelf }
 import ./speaker { Speaker }
 
 with test_tabs, Speaker = FakeSpeaker {}
 
 fn side_a_report() -> BrowserTab {
   tab = open_game()
-  store_answers(tab, 10)
+  store_shelf(tab, [answered(1, 10)])
   tab
 }
 
 fn side_b_report() -> BrowserTab {
   tab = open_game(address: "/?tape=1&side=b")
-  store_marks(tab, [1, 0, -19, 6, 16, -2, 0, 1])
+  store_shelf(tab, [marked(1, [1, 0, -19, 6, 16, -2, 0, 1])])
   tab
 }
 
@@ -55,7 +56,7 @@ test "a sorted list still plays the take that's named" {
 test "a take that's being heard again stops if its answer is erased" {
   tab = side_a_report()
   tab.click("Hear take 10")
-  store_answers(tab, 0)
+  store_shelf(tab, [])
   expect heading(tab) == "First, learn “Velvet Parade”" and Speaker.stop.calls.size == 1
 }
 

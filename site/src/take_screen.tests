@@ -3,9 +3,10 @@ import test_tabs { BrowserTab, becomes_true, css, wait }
 import ./band
 import ./composer { compose }
 import ./listening {
-  FakeSpeaker, answer_takes, heading, listen, open_game, marked_beat, start_b_take, step_mark_to,
-  store_answers, wait_for_silence, wait_for_return,
+  FakeSpeaker, answer_takes, heading, listen, marked_beat, open_game, start_b_take, step_mark_to,
+  wait_for_return, wait_for_silence,
 }
+import ./shelves { answered, store_shelf }
 import ./speaker { Speaker }
 
 with test_tabs, Speaker = FakeSpeaker {}
@@ -216,7 +217,7 @@ test "his words pile up as he says them" {
 test "the bubble fits his words, and never outgrows the boombox" {
   set_time_limit(120s)
   tab = open_game()
-  store_answers(tab, 9)
+  store_shelf(tab, [answered(1, 9)])
   tab.click("Go on with take 10")
   listen(3100ms)
   (radio, early) = (tab.bounding_box(css(".boombox")), tab.bounding_box(css(".bubble")))
