@@ -2,7 +2,7 @@ import test_tabs { css, role, wait }
 import ./band
 import ./composer { compose }
 import ./listening {
-  FakeSpeaker, answer_takes, heading, listen, open_game, start_b_take, wait_for_silence,
+  FakeSpeaker, answer_takes, heading, listen, one_beat, open_game, start_take, wait_for_silence,
 }
 
 test "the song plays to its end, with one note lit at a time"
@@ -35,7 +35,8 @@ test "another song can be tried, and the first falls silent"
 test "a phrase can be practiced by itself, and stopped" with test_tabs, Speaker = FakeSpeaker {} {
   tab = open_game()
   tab.click("Phrase 3")
-  expect Speaker.play.calls[0].args.samples == band.perform(compose(1))[16 * 17_454..24 * 17_454]
+  expect Speaker.play.calls[0].args.samples
+    == band.perform(compose(1))[16 * one_beat..24 * one_beat]
   expect tab.attribute(css(".sounding"), "x") == "16"
   tab.click("Stop the song")
   expect Speaker.stop.calls.size == 1 and tab.count(css(".sounding")) == 0
@@ -63,7 +64,7 @@ test "clicking at random breaks nothing" with test_tabs, Speaker = FakeSpeaker {
 
 test "nor does it on side B, once there's a mark to move" with test_tabs, Speaker = FakeSpeaker {} {
   set_time_limit(120s)
-  tab = start_b_take(8)
+  tab = start_take(:b, 8)
   wait_for_silence(tab)
   tab.run_random_steps(30)
 }

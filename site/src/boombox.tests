@@ -1,6 +1,6 @@
 import test_tabs { BrowserTab, css, wait }
 import ./listening {
-  FakeSpeaker, answer_takes, counter_digits, listen, open_game, start_b_take, step_mark_to,
+  FakeSpeaker, answer_takes, counter_digits, listen, open_game, start_take, step_mark_to,
 }
 import ./shelves { answered, marked, store_shelf }
 import ./speaker { Speaker }
@@ -55,8 +55,7 @@ test "it follows a phrase, and shows dashes after a flip, a stop or a change of 
 
 // In this take the song leaves at beat 6, he talks for 3 beats, and it returns at beat 12.
 test "it follows a take until he cuts in, and has no reading until the answer" {
-  tab = open_game()
-  tab.click("Start taping")
+  tab = start_take(:a, 1)
   expect readings(tab, 10s) == counting(0, 5) + ["--"]
   expect tab.is_visible("Tape counter: no reading")
   tab.click("Carried on")
@@ -68,23 +67,20 @@ test "it follows a take until he cuts in, and has no reading until the answer" {
 }
 
 test "an early answer lets it follow the rest of the take" {
-  tab = open_game()
-  tab.click("Start taping")
+  tab = start_take(:a, 1)
   listen(5300ms)
   tab.click("Skipped ahead")
   expect readings(tab, 4s) == counting(12, 18)
 }
 
 test "another tab's answer doesn't set it counting while he talks" {
-  tab = open_game()
-  tab.click("Start taping")
+  tab = start_take(:a, 1)
   store_shelf(tab, [answered(1, 1)])
   expect readings(tab, 10s) == counting(0, 5) + ["--"] + counting(12, 18)
 }
 
 test "it jumps with the song in an uncovered replay" {
-  tab = open_game()
-  tab.click("Start taping")
+  tab = start_take(:a, 1)
   answer_takes(tab, "a")
   tab.click("Hear what he covered")
   expect readings(tab, 10s) == counting(0, 8) + counting(12, 18)
@@ -107,9 +103,7 @@ test "it follows a take that's heard again from either report" {
 // The last take's music comes back at beat 26.
 test "the report keeps the last reading, unless opening it stopped the sound" {
   (pause, digits) = each((0s, "--"), (5s, "32"))
-  tab = open_game()
-  store_shelf(tab, [answered(1, 9)])
-  tab.click("Go on with take 10")
+  tab = start_take(:a, 10)
   answer_takes(tab, "b")
   listen(pause)
   tab.click("See how your head runs")
@@ -121,7 +115,7 @@ test "the report keeps the last reading, unless opening it stopped the sound" {
 // In this take he cuts in at beat 4, and the song is due at 21.
 test "on side B it has no reading until there's a mark, and then follows that and the comeback" {
   set_time_limit(120s)
-  tab = start_b_take(1)
+  tab = start_take(:b, 1)
   expect readings(tab, 14s) == counting(0, 3) + ["--"] and tab.is_enabled("A beat later")
   step_mark_to(tab, 14)
   expect readings(tab, 2s) == ["14", "15", "14"]

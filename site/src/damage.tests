@@ -1,6 +1,6 @@
 import json
 import test_tabs { BrowserTab, TabStorageArea, css, role }
-import ./listening { FakeSpeaker, answer_takes, confirm_at, listen, open_game }
+import ./listening { FakeSpeaker, answer_takes, clear_shelf, confirm_at, listen, open_game }
 import ./shelf { Shelf, ShelvedTape }
 import ./shelves { answered, marked_right, shelf_with }
 import ./song { SongNumber }
@@ -22,11 +22,6 @@ fn saved_text(tab: BrowserTab) -> Text { tab.stored(:unsent, "shelf") else "" }
 fn all_stored(tab: BrowserTab) -> List<Text> {
   tab.stored_keys(:local).filter_map(key => tab.stored(:local, key))
     + tab.stored_keys(:unsent).filter_map(key => tab.stored(:unsent, key))
-}
-
-fn clear_shelf(tab: BrowserTab) {
-  tab.click("Clear the shelf")
-  tab.click("Erase them")
 }
 
 test "a damaged mark costs only its own tape, and its copy is kept until the shelf is cleared"

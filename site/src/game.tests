@@ -1,7 +1,7 @@
 import json
 import test_tabs { css, wait }
 import ./composer { compose }
-import ./listening { FakeSpeaker, confirm_at, heading, listen, open_game }
+import ./listening { FakeSpeaker, confirm_at, heading, listen, one_beat, open_game, start_take }
 import ./shelves { answered, marked, marked_right, store_shelf }
 import ./speaker { Speaker }
 
@@ -15,7 +15,7 @@ test "only side=b names side B, which has the same song" {
   expect tab.texts(css(".tape-number")) == ["TAPE 1 · SIDE {label}"]
   tab.click("Start taping")
   expect tab.is_visible("Take 1 of {takes}")
-  expect Speaker.play.calls[0].args.samples.size == (if label == "A" { 15 } else { 21 }) * 17_454
+  expect Speaker.play.calls[0].args.samples.size == (if label == "A" { 15 } else { 21 }) * one_beat
 }
 
 test "the tape can be flipped however far its sides have got, and that silences it" {
@@ -49,8 +49,7 @@ test "a new song keeps the side" {
 
 // In this take he cuts in at beat 4, and talks for 17.
 test "on side B there's silence when he stops, and the number keys answer nothing" {
-  tab = open_game(address: "/?tape=1&side=b")
-  tab.click("Start taping")
+  tab = start_take(:b, 1)
   listen(11_400ms)
   expect heading(tab) == "Oh no, it's him. Keep it going…"
   listen(400ms)
@@ -58,7 +57,8 @@ test "on side B there's silence when he stops, and the number keys answer nothin
   for key in ["1", "2", "3"] { tab.press(key) }
   wait(10s)
   expect Speaker.play.calls.size == 1 and tab.stored(:unsent, "shelf") is none
-  expect Speaker.play.calls[0].args.samples[..4 * 17_454] == band.perform(compose(1))[..4 * 17_454]
+  expect Speaker.play.calls[0].args.samples[..4 * one_beat]
+    == band.perform(compose(1))[..4 * one_beat]
 }
 
 // The shelf as the page wrote it before side B. Each answer is "carried on".

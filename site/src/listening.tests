@@ -1,7 +1,10 @@
 // Helpers for page tests.
 import test_tabs { BrowserTab, css, open_tab, wait }
-import ./shelves { marked_right, store_shelf }
+import ./band
+import ./composer { compose }
+import ./shelves { answered, marked_right, store_shelf }
 import ./speaker { Speaker }
+import ./tape { Side }
 
 // This speaker keeps time by the test's clock.
 pub data FakeSpeaker { works: Bool = true, started: Moment = Moment.epoch() }
@@ -17,7 +20,9 @@ pub FakeSpeaker is Speaker {
   fn seconds_played(self) -> F64 { F64((Clock.now() - @started).ms()) / 1000.0 }
 }
 
-// Tape 1 is "Velvet Parade", at 110 beats a minute.
+// Tape 1 is "Velvet Parade". At 110 beats a minute, a beat of it has this many samples.
+pub const one_beat = 17_454
+
 pub fn open_game(address: Str = "/?tape=1") -> BrowserTab {
   tab = open_tab(address)
   tab.set_frame_rate(4)
@@ -61,11 +66,25 @@ pub fn finish_tape(tab: BrowserTab, letters: Str) {
   tab.click("See how your head runs")
 }
 
-// Starts a take of tape 1's side B, after right marks on the earlier ones.
-pub fn start_b_take(number: Int) -> BrowserTab {
-  tab = open_game(address: "/?tape=1&side=b")
-  store_shelf(tab, [marked_right(1, number - 1)])
-  tab.click(if number == 1 { "Start taping" } else { "Go on with take {number}" })
+// Starts a take of tape 1. The earlier ones were called slips back on side A, or marked right on B.
+// In side A's first, the song leaves at beat 6, he talks for 3 beats, and it returns at beat 12.
+pub fn start_take(side: Side, number: Int) -> BrowserTab {
+  tab = open_game(address: if side == :a { "/?tape=1" } else { "/?tape=1&side=b" })
+  if number == 1 {
+    tab.click("Start taping")
+  } else {
+    store_shelf(tab, [
+      if side == :a { answered(1, number - 1) } else { marked_right(1, number - 1) },
+    ])
+    tab.click("Go on with take {number}")
+  }
+
+  tab
+}
+
+pub fn miss_first_take() -> BrowserTab {
+  tab = start_take(:a, 1)
+  answer_takes(tab, "c")
   tab
 }
 
@@ -91,3 +110,18 @@ pub fn marked_beat(tab: BrowserTab) -> Int? {
 }
 
 pub fn counter_digits(tab: BrowserTab) -> Text { tab.texts(css(".digits")).join(" ") }
+
+pub fn clear_shelf(tab: BrowserTab) {
+  tab.click("Clear the shelf")
+  tab.click("Erase them")
+}
+
+// Whether these beats of tape 1's song are sounding in their own places, over a quiet announcer.
+pub fn is_uncovered(heard: [F32], from: Int, to: Int) -> Bool {
+  song = band.perform(compose(1))
+  rest = List.filled_by((to - from) * one_beat, i => {
+    (heard[from * one_beat + i] - 0.85 * song[from * one_beat + i]).abs()
+  })
+
+  rest.all(sample => sample < 0.1) and rest.any(sample => sample > 0.05)
+}

@@ -3,24 +3,14 @@ import test_tabs { BrowserTab, css }
 import ./band
 import ./composer { compose }
 import ./listening {
-  FakeSpeaker, answer_takes, confirm_at, counter_digits, heading, listen, open_game, start_b_take,
-  step_mark_to, wait_for_return, wait_for_silence,
+  FakeSpeaker, answer_takes, confirm_at, counter_digits, heading, is_uncovered, listen,
+  miss_first_take, one_beat, open_game, start_take, step_mark_to, wait_for_return, wait_for_silence,
 }
 import ./shelf { Shelf }
-import ./shelves { answered, store_shelf }
 import ./speaker { Speaker }
 import ./tape { Tape }
 
 with test_tabs, Speaker = FakeSpeaker {}
-
-// In this take the song leaves at beat 6, he talks for 3 beats, and it returns at beat 12.
-fn miss_first_take() -> BrowserTab {
-  tab = open_game()
-  tab.click("Start taping")
-  wait_for_return(tab)
-  tab.click("Carried on")
-  tab
-}
 
 test "the picture shows where the song was due, and where it came back" {
   tab = miss_first_take()
@@ -40,9 +30,7 @@ test "the picture shows where the song was due, and where it came back" {
 
 test "a screen reader is told how many beats in the song came back" {
   (take_number, beats) = each((1, 12), (5, 24))
-  tab = open_game()
-  store_shelf(tab, [answered(1, take_number - 1)])
-  tab.click(if take_number == 1 { "Start taping" } else { "Go on with take {take_number}" })
+  tab = start_take(:a, take_number)
   answer_takes(tab, "c")
   expect tab.name_of(css(".lane:has(.due)")) == "The song, which came back {beats} beats in"
 }
@@ -79,7 +67,7 @@ test "in every take on side A, the reveal numbers its place as the counter does"
 
 test "and on side B, so do the mark and its reveal" {
   set_time_limit(120s)
-  tab = start_b_take(1)
+  tab = start_take(:b, 1)
   for gap in Tape(1).b_gaps {
     if tab.is_visible("Next take") { tab.click("Next take") }
     wait_for_silence(tab)
@@ -94,9 +82,8 @@ test "and on side B, so do the mark and its reveal" {
 // In the last take the song is due at beat 28, and returns at beat 26.
 test "the picture makes room for a take that runs past the end of the song" {
   set_time_limit(120s)
-  tab = open_game()
-  tab.click("Start taping")
-  answer_takes(tab, "acaabbaacb")
+  tab = start_take(:a, 10)
+  answer_takes(tab, "b")
   expect heading(tab) == "Yes! It slipped back 2 beats."
   expect tab.attribute(css(".lane:has(.cover)"), "viewBox") == "0 0 34 25"
   expect tab.attribute(css(".due-label"), "style") is some(style) and style.contains("82.35")
@@ -108,23 +95,20 @@ test "hearing what he covered replays the take, with only his part changed" {
   listen(4s)
   expect tab.count(css(".lane:has(.cover) .playhead")) == 1 and tab.count(css(".bubble")) == 0
   (covered, uncovered) = (Speaker.play.calls[0].args.samples, Speaker.play.calls[1].args.samples)
-  expect covered != uncovered and covered[9 * 17_454..] == uncovered[9 * 17_454..]
+  expect covered != uncovered and covered[9 * one_beat..] == uncovered[9 * one_beat..]
   expect tab.name_of(css(".marks")) == "0 right out of 1"
 }
 
 test "what he covered is the song as it would have played on, over a quiet announcer" {
   miss_first_take().click("Hear what he covered")
-  (song, beat) = (band.perform(compose(1)), 17_454)
   heard = Speaker.play.calls[1].args.samples
-  expect heard[..6 * beat] == song[..6 * beat]
-  rest = List.filled_by(3 * beat, i => (heard[6 * beat + i] - 0.85 * song[6 * beat + i]).abs())
-  expect rest.all(sample => sample < 0.1) and rest.any(sample => sample > 0.05)
+  expect heard[..6 * one_beat] == band.perform(compose(1))[..6 * one_beat]
+  expect is_uncovered(heard, 6, 9)
 }
 
 test "a double click on an answer doesn't press the button that takes its place" {
   set_time_limit(120s)
-  tab = open_game()
-  tab.click("Start taping")
+  tab = start_take(:a, 1)
   wait_for_return(tab)
   tab.point_at("Slipped back", 60.0, 50.0)
   tab.double_click("Slipped back")
@@ -134,14 +118,14 @@ test "a double click on an answer doesn't press the button that takes its place"
 // In side B's sixth take he cuts in 5 beats into the song, and talks for 16.
 test "only the confirmed mark is kept, and the song comes back where it was due" {
   set_time_limit(120s)
-  tab = start_b_take(6)
-  (song, beat) = (band.perform(compose(1)), 17_454)
+  tab = start_take(:b, 6)
+  song = band.perform(compose(1))
   wait_for_silence(tab)
   step_mark_to(tab, 24)
   confirm_at(tab, 19)
   saved = json.decode<Shelf>(tab.stored(:unsent, "shelf") else "")
   expect saved.marks_on(1).map(mark => mark.beat) == [21, 21, 24, 26, 16, 19]
-  expect Speaker.play.calls.last()?.args.samples == song[21 * beat..27 * beat]
+  expect Speaker.play.calls.last()?.args.samples == song[21 * one_beat..27 * one_beat]
   expect tab.attribute(css(".playhead"), "x1") == "21"
   expect heading(tab) == "Your mark was 2 beats behind."
   expect tab.is_visible("He talked for 16 beats, so that's a drift of -13%.")
@@ -153,10 +137,8 @@ test "only the confirmed mark is kept, and the song comes back where it was due"
   tab.press("right")
   tab.click("Hear what he covered")
   heard = Speaker.play.calls[plays].args.samples
-  expect heard[21 * beat..] == song[21 * beat..27 * beat]
-  expect List
-    .filled_by(16 * beat, i => heard[5 * beat + i] - 0.85 * song[5 * beat + i])
-    .all(sample => sample.abs() < 0.1)
+  expect heard[21 * one_beat..] == song[21 * one_beat..27 * one_beat]
+  expect is_uncovered(heard, 5, 21)
 }
 
 test "a mark that's right or ahead is told so, and the next take has no mark" {
@@ -164,7 +146,7 @@ test "a mark that's right or ahead is told so, and the next take has no mark" {
     (16, "Yes! Your mark was right on the beat.", "0%"),
     (17, "Your mark was 1 beat ahead.", "+8%"),
   )
-  tab = start_b_take(5)
+  tab = start_take(:b, 5)
   confirm_at(tab, beat)
   expect heading(tab) == verdict
   expect tab.is_visible("He talked for 12 beats, so that's a drift of {drift}.")

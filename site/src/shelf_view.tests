@@ -1,8 +1,8 @@
 import json
 import test_tabs { BrowserTab, css, wait }
 import ./listening {
-  FakeSpeaker, answer_takes, confirm_at, finish_tape, heading, listen, open_game, start_b_take,
-  step_mark_to, wait_for_return, wait_for_silence,
+  FakeSpeaker, answer_takes, clear_shelf, confirm_at, finish_tape, heading, listen, miss_first_take,
+  open_game, start_take, step_mark_to, wait_for_return, wait_for_silence,
 }
 import ./shelf { Shelf }
 import ./shelves { Played, answered, marked, marked_right, marks_for, shelf_with, store_shelf }
@@ -10,15 +10,8 @@ import ./speaker { Speaker }
 
 with test_tabs, Speaker = FakeSpeaker {}
 
-fn after_one_miss() -> BrowserTab {
-  tab = open_game()
-  tab.click("Start taping")
-  answer_takes(tab, "b")
-  tab
-}
-
 test "an unfinished tape is picked up where it was left" {
-  after_one_miss().close()
+  miss_first_take().close()
   tab = open_game(address: "/")
   expect tab.address() == "/?tape=1" and tab.texts(css(".shelf small")) == ["0 of 1 so far"]
   tab.click("Go on with take 2")
@@ -34,10 +27,9 @@ test "an address with no real tape in it gets one, which a reload keeps" {
 }
 
 test "a take that was answered in another tab can't be answered again" {
-  slow = open_game()
-  slow.click("Start taping")
+  slow = start_take(:a, 1)
   wait_for_return(slow)
-  _ = after_one_miss()
+  _ = miss_first_take()
   wait(1s)
   expect heading(slow) == "Not quite. It skipped ahead 3 beats."
 }
@@ -57,20 +49,19 @@ test "tabs that answer at the same moment keep each tape's first answer" {
 }
 
 test "the shelf is cleared only once that's confirmed, and other tabs start over too" {
-  taping = after_one_miss()
+  taping = miss_first_take()
   taping.click("Next take")
   tab = open_game()
   tab.click("Clear the shelf")
   tab.click("Cancel")
   expect tab.is_visible("Your shelf")
-  tab.click("Clear the shelf")
-  tab.click("Erase them")
+  clear_shelf(tab)
   wait(1s)
   expect not tab.is_visible("Your shelf") and taping.is_visible("Start taping")
 }
 
 test "changing the tape in the middle of a take silences it" {
-  after_one_miss().close()
+  miss_first_take().close()
   tab = open_game(address: "/?tape=2")
   tab.click("Start taping")
   stops = Speaker.stop.calls.size
@@ -171,7 +162,7 @@ test "on any shelf, each tape shows its number, and each link's name has it" (sa
 }
 
 test "whatever the game saves is in the one area that outlasts a crash" {
-  tab = after_one_miss()
+  tab = miss_first_take()
   tab.visit("/?tape=2")
   tab.click("Start taping")
   answer_takes(tab, "c")
@@ -187,20 +178,18 @@ test "a shelf from an earlier version is kept and added to, and clearing erases 
   answer_takes(tab, "c")
   tab.reload()
   expect tab.texts(css(".shelf small")) == ["1 of 2 so far"]
-  tab.click("Clear the shelf")
-  tab.click("Erase them")
+  clear_shelf(tab)
   tab.reload()
   expect not tab.is_visible("Your shelf") and tab.stored(:local, "shelf") == `{"tapes":[]}`
 }
 
 test "clearing the shelf silences a take in another tab" {
-  taping = after_one_miss()
+  taping = miss_first_take()
   taping.click("Next take")
   listen(3s)
   expect taping.count(css(".on-air")) == 1
   tab = open_game()
-  tab.click("Clear the shelf")
-  tab.click("Erase them")
+  clear_shelf(tab)
   listen(300ms)
   expect taping.count(css(".on-air")) == 0 and Speaker.stop.calls.size == 1
 }
@@ -209,9 +198,7 @@ test "clearing the shelf silences a take in another tab" {
 test "whatever a tab is doing, it stops taping for good once any of its answers are erased" {
   set_time_limit(120s)
   (given, left) = each((1, 0), (3, 0), (3, 1), (3, 2))
-  tab = open_game()
-  store_shelf(tab, [answered(1, given - 1)])
-  tab.click(if given == 1 { "Start taping" } else { "Go on with take {given}" })
+  tab = start_take(:a, given)
   answer_takes(tab, "b")
   if each(none, some("Next take"), some("Hear what he covered"), some("Play the song"))
       is some(button) {
@@ -246,7 +233,7 @@ test "of two tabs that are marking one take, only the first to confirm counts" {
 test "a tab that has missed another's mark or clearing can't confirm over it" {
   (marks, shown, comebacks) =
     each((2, "Yes! Your mark was right on the beat.", 1), (0, "First, learn “Velvet Parade”", 0))
-  tab = start_b_take(2)
+  tab = start_take(:b, 2)
   wait_for_silence(tab)
   step_mark_to(tab, 7)
   other = shelf_with([marked_right(1, marks)])
@@ -258,9 +245,8 @@ test "a tab that has missed another's mark or clearing can't confirm over it" {
 }
 
 test "clearing erases both sides, and stops side B's take in another tab, even its first" {
-  tab = after_one_miss()
-  taping = open_game(address: "/?tape=1&side=b")
-  taping.click("Start taping")
+  tab = miss_first_take()
+  taping = start_take(:b, 1)
   if each(false, true) {
     confirm_at(taping, 5)
     taping.click("Next take")
@@ -268,8 +254,7 @@ test "clearing erases both sides, and stops side B's take in another tab, even i
 
   listen(4s)
   expect taping.count(css(".on-air")) == 1
-  tab.click("Clear the shelf")
-  tab.click("Erase them")
+  clear_shelf(tab)
   listen(300ms)
   expect taping.is_visible("Start taping") and taping.count(css(`.key.record[y="55"]`)) == 0
   expect tab.stored(:unsent, "shelf") == `{"tapes":[]}`

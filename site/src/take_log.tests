@@ -1,7 +1,7 @@
 import test_tabs { BrowserTab, css }
 import ./band
 import ./composer { compose }
-import ./listening { FakeSpeaker, heading, listen, open_game }
+import ./listening { FakeSpeaker, heading, is_uncovered, listen, one_beat, open_game }
 import ./shelves { answered, marked, store_shelf }
 import ./speaker { Speaker }
 
@@ -19,16 +19,6 @@ fn side_b_report() -> BrowserTab {
   tab
 }
 
-// Whether these beats of the song are sounding in their own places, over a quiet announcer.
-fn is_uncovered(heard: [F32], from: Int, to: Int) -> Bool {
-  song = band.perform(compose(1))
-  rest = List.filled_by((to - from) * 17_454, i => {
-    (heard[from * 17_454 + i] - 0.85 * song[from * 17_454 + i]).abs()
-  })
-
-  rest.all(sample => sample < 0.1) and rest.any(sample => sample > 0.05)
-}
-
 // In take 4 the song leaves at beat 5, he talks for 10 beats, and it returns at beat 17.
 test "a take can be heard again uncovered, and stopped, which changes no answer" {
   tab = side_a_report()
@@ -36,7 +26,7 @@ test "a take can be heard again uncovered, and stopped, which changes no answer"
   tab.click("Hear take 4")
   heard = Speaker.play.calls[0].args.samples
   expect is_uncovered(heard, 5, 15)
-  expect heard[15 * 17_454..] == band.perform(compose(1))[17 * 17_454..23 * 17_454]
+  expect heard[15 * one_beat..] == band.perform(compose(1))[17 * one_beat..23 * one_beat]
   listen(9s)
   tab.press("1")
   expect tab.count(css(".bubble")) == 0 and tab.is_visible("Hear take 5")
@@ -76,7 +66,7 @@ test "side B's takes are listed, and each can be heard again" {
   tab.click("Hear take 4")
   heard = Speaker.play.calls[0].args.samples
   expect is_uncovered(heard, 6, 26)
-  expect heard[26 * 17_454..] == band.perform(compose(1))[26 * 17_454..]
+  expect heard[26 * one_beat..] == band.perform(compose(1))[26 * one_beat..]
   tab.press("right")
   expect tab.is_visible("Stop take 4") and tab.stored(:unsent, "shelf") == saved
 }

@@ -3,23 +3,15 @@ import test_tabs { BrowserTab, becomes_true, css, wait }
 import ./band
 import ./composer { compose }
 import ./listening {
-  FakeSpeaker, answer_takes, heading, listen, marked_beat, open_game, start_b_take, step_mark_to,
-  wait_for_return, wait_for_silence,
+  FakeSpeaker, answer_takes, heading, listen, marked_beat, one_beat, open_game, start_take,
+  step_mark_to, wait_for_return, wait_for_silence,
 }
-import ./shelves { answered, store_shelf }
 import ./speaker { Speaker }
 
 with test_tabs, Speaker = FakeSpeaker {}
 
-// In this take the song leaves at beat 6, he talks for 3 beats, and it returns at beat 12.
-fn first_take() -> BrowserTab {
-  tab = open_game()
-  tab.click("Start taping")
-  tab
-}
-
 test "a take can't be answered until the music is back" {
-  tab = first_take()
+  tab = start_take(:a, 1)
   listen(3s)
   expect heading(tab) == "Sing along in your head" and tab.is_disabled("Carried on")
   listen(1800ms)
@@ -32,11 +24,11 @@ test "a take can't be answered until the music is back" {
 }
 
 test "the speaker plays the jump that the page reports" {
-  _ = first_take()
-  (song, beat) = (band.perform(compose(1)), 17_454)
+  _ = start_take(:a, 1)
+  song = band.perform(compose(1))
   heard = Speaker.play.calls[0].args.samples
-  expect heard[..6 * beat] == song[..6 * beat]
-  expect heard[9 * beat..] == song[12 * beat..18 * beat]
+  expect heard[..6 * one_beat] == song[..6 * one_beat]
+  expect heard[9 * one_beat..] == song[12 * one_beat..18 * one_beat]
 }
 
 // This is also where the page's JavaScript is seen to deal the tape that the native tests do.
@@ -78,16 +70,16 @@ fn share_of(music: [F32], sound: [F32]) -> F64 {
 }
 
 test "no stretch of the song can be heard while he talks" {
-  _ = first_take()
-  (song, beat) = (band.perform(compose(1)), 17_454)
-  talk = Speaker.play.calls[0].args.samples[6 * beat..9 * beat]
+  _ = start_take(:a, 1)
+  song = band.perform(compose(1))
+  talk = Speaker.play.calls[0].args.samples[6 * one_beat..9 * one_beat]
   for from in 0..=29 {
-    expect share_of(song[from * beat..(from + 3) * beat], talk).abs() < 0.05
+    expect share_of(song[from * one_beat..(from + 3) * one_beat], talk).abs() < 0.05
   }
 }
 
 test "nothing on the page keeps time while he talks, or shows where the song came back" {
-  tab = first_take()
+  tab = start_take(:a, 1)
   listen(3s)
   expect tab.count(css(".playhead")) == 1 and tab.count(css(`.teeth[transform="rotate(0)"]`)) == 0
   listen(1s)
@@ -99,7 +91,7 @@ test "nothing on the page keeps time while he talks, or shows where the song cam
 }
 
 test "a stopped take has to be heard again, and he says something new" {
-  tab = first_take()
+  tab = start_take(:a, 1)
   listen(4s)
   tab.click("Stop the tape")
   wait(10s)
@@ -112,7 +104,7 @@ test "a stopped take has to be heard again, and he says something new" {
 }
 
 test "a wrong answer is marked, and the next take starts from the top" {
-  tab = first_take()
+  tab = start_take(:a, 1)
   wait(30s)
   tab.click("Slipped back")
   expect heading(tab) == "Not quite. It skipped ahead 3 beats."
@@ -126,7 +118,7 @@ test "a wrong answer is marked, and the next take starts from the top" {
 }
 
 test "a take that ends in a hidden tab waits for its answer" {
-  tab = first_take()
+  tab = start_take(:a, 1)
   tab.hide()
   wait(1m)
   tab.show()
@@ -135,7 +127,7 @@ test "a take that ends in a hidden tab waits for its answer" {
 }
 
 test "a number key answers, but not too early and not twice, and Enter goes on" {
-  tab = first_take()
+  tab = start_take(:a, 1)
   tab.press("1")
   listen(4s)
   tab.press("2")
@@ -150,7 +142,7 @@ test "a number key answers, but not too early and not twice, and Enter goes on" 
 
 // The music returns 4.9 seconds in.
 test "a number key that's held from before the return doesn't answer" {
-  tab = first_take()
+  tab = start_take(:a, 1)
   listen(3500ms)
   tab.key_down("2")
   for _ in 0..35 {
@@ -196,7 +188,7 @@ test "no key that went down before he stopped answers a take, wherever the focus
 }
 
 test "a held arrow key keeps moving the mark" {
-  tab = start_b_take(1)
+  tab = start_take(:b, 1)
   wait_for_silence(tab)
   tab.key_down("right")
   for _ in 0..5 { tab.key_repeat("right") }
@@ -205,7 +197,7 @@ test "a held arrow key keeps moving the mark" {
 }
 
 test "his words pile up as he says them" {
-  tab = first_take()
+  tab = start_take(:a, 1)
   listen(3700ms)
   early = tab.texts(css(".bubble p"))[0]
   listen(1100ms)
@@ -216,9 +208,7 @@ test "his words pile up as he says them" {
 // This runs in Chromium. In the last take he talks from beat 5 to beat 28.
 test "the bubble fits his words, and never outgrows the boombox" {
   set_time_limit(120s)
-  tab = open_game()
-  store_shelf(tab, [answered(1, 9)])
-  tab.click("Go on with take 10")
+  tab = start_take(:a, 10)
   listen(3100ms)
   (radio, early) = (tab.bounding_box(css(".boombox")), tab.bounding_box(css(".bubble")))
   expect early.width < 0.3 * radio.width and early.height < 0.3 * radio.height
@@ -230,13 +220,13 @@ test "the bubble fits his words, and never outgrows the boombox" {
 
 // In side B's sixth take he cuts in 5 beats into the song, and talks for 16.
 fn marking() -> BrowserTab {
-  tab = start_b_take(6)
+  tab = start_take(:b, 6)
   wait_for_silence(tab)
   tab
 }
 
 test "nothing can be marked while he talks, and there's no mark when he stops" {
-  tab = start_b_take(6)
+  tab = start_take(:b, 6)
   for pause in [1s, 10s] {
     listen(pause)
     tab.press("right")
@@ -254,7 +244,7 @@ test "nothing can be marked while he talks, and there's no mark when he stops" {
 test "the mark steps from where he cut in to the song's end, and plays up to two beats" {
   set_time_limit(120s)
   tab = marking()
-  (song, beat) = (band.perform(compose(1)), 17_454)
+  song = band.perform(compose(1))
   tab.click(each("A beat earlier", "A beat later"))
   expect marked_beat(tab) == 5
   tab.press("left")
@@ -265,12 +255,12 @@ test "the mark steps from where he cut in to the song's end, and plays up to two
   for (mark, end) in [(24, 26), (19, 21), (30, 32), (31, 32), (32, 32)] {
     step_mark_to(tab, mark)
     heard = Speaker.play.calls.last()?.args.samples else panic("the take has played")
-    expect heard.size == (end - mark) * beat
+    expect heard.size == (end - mark) * one_beat
     if heard.is_empty() { continue }
 
     // It fades in over 3 ms and out over 30, so that even a held note doesn't click.
     expect heard[0] == 0.0
-      and heard[96..heard.size - 960] == song[mark * beat + 96..end * beat - 960]
+      and heard[96..heard.size - 960] == song[mark * one_beat + 96..end * one_beat - 960]
   }
 
   tab.press("right")
@@ -290,7 +280,7 @@ test "starting a take again removes its mark" {
 
 test "Enter on the picture confirms a mark, and holding it doesn't start the next take" {
   set_time_limit(120s)
-  tab = start_b_take(1)
+  tab = start_take(:b, 1)
   wait_for_silence(tab)
   silent = tab.screen()
   tab.press_in("Your mark", "enter")
@@ -352,7 +342,7 @@ test "takes that are due at different places look and sound alike until the mark
   set_time_limit(120s)
   var seen = List<Text>(), heard = List<List<F32>>()
   for number in [3, 6, 8] {
-    tab = start_b_take(number)
+    tab = start_take(:b, number)
     wait_for_silence(tab)
     expect tab.count(css(`.teeth[transform="rotate(0)"]`)) == 2 and tab.count(css(".playhead")) == 0
     silent = (tab.texts(css(".inlay > :not(.counter)")), tab.count(css(".lane *")))

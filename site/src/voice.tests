@@ -90,5 +90,6 @@ test "no one talk has a pulse in its loudness, its pitch or its brightness" {
 // The time that he's given is a whole number of beats, so it could tell him the tempo.
 test "until he's cut off, he sounds the same however long he's been given" {
   babble = Babble(each(1..=3), 5000)
-  expect speak(babble, 3 * 17_454)[..51_000] == speak(babble, 10 * 15_238)[..51_000]
+  (short, long) = (3 * band.samples_per_beat(110), 10 * band.samples_per_beat(126))
+  expect speak(babble, short)[..51_000] == speak(babble, long)[..51_000]
 }
