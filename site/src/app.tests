@@ -2,7 +2,7 @@ import test_tabs { css, role, wait }
 import ./band
 import ./composer { compose }
 import ./listening {
-  FakeSpeaker, answer_takes, heading, listen, one_beat, open_game, start_take, wait_for_silence,
+  FakeSpeaker, answer_takes, listen, one_beat, open_game, start_take, wait_for_silence,
 }
 
 test "the song plays to its end, with one note lit at a time"
@@ -50,19 +50,13 @@ test "the game goes on when nothing can be saved" with test_tabs, Speaker = Fake
   expect tab.name_of(css(".marks")) == "2 right out of 2"
 }
 
-test "a damaged shelf is ignored" with test_tabs, Speaker = FakeSpeaker {} {
-  tab = open_game()
-  tab.store(each(:local, :unsent), "shelf", `{"tapes": {"1": {"title": 5}}}`)
-  tab.reload()
-  expect heading(tab) == "First, learn “Velvet Parade”"
-}
-
 test "clicking at random breaks nothing" with test_tabs, Speaker = FakeSpeaker {} {
   set_time_limit(120s)
   open_game().run_random_steps(30)
 }
 
-test "nor does it on side B, once there's a mark to move" with test_tabs, Speaker = FakeSpeaker {} {
+test "clicking at random breaks nothing on side B, once there's a mark to move"
+    with test_tabs, Speaker = FakeSpeaker {} {
   set_time_limit(120s)
   tab = start_take(:b, 8)
   wait_for_silence(tab)

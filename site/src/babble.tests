@@ -73,7 +73,7 @@ test "in a take's time, no babble has a pulse of its own" {
 }
 
 // A real pulse's score grows with the time, and chance's hardly does, so this finds faint ones.
-test "nor does one emerge when he talks for a minute" {
+test "no pulse emerges when he talks for a minute" {
   cue = each(Cue.all)
   scores = List.filled_by(40, seed => own_pulse(Babble(seed, 60_000), cue))
   expect mean(scores) < 9.0 and greatest(scores) < 18.0

@@ -37,7 +37,7 @@ test "the counter follows the song, and stays at its end" {
   expect counter_digits(tab) == "32"
 }
 
-test "it follows a phrase, and shows dashes after a flip, a stop or a change of tape" {
+test "the counter follows a phrase, and shows dashes after a flip, a stop or a change of tape" {
   tab = open_game()
   tab.click("Phrase 3")
   expect readings(tab, 6s) == counting(16, 24)
@@ -54,7 +54,7 @@ test "it follows a phrase, and shows dashes after a flip, a stop or a change of 
 }
 
 // In this take the song leaves at beat 6, he talks for 3 beats, and it returns at beat 12.
-test "it follows a take until he cuts in, and has no reading until the answer" {
+test "the counter follows a take until he cuts in, and has no reading until the answer" {
   tab = start_take(:a, 1)
   expect readings(tab, 10s) == counting(0, 5) + ["--"]
   expect tab.is_visible("Tape counter: no reading")
@@ -66,27 +66,27 @@ test "it follows a take until he cuts in, and has no reading until the answer" {
   expect readings(tab, 14s).last() == "--" and tab.is_enabled("Carried on")
 }
 
-test "an early answer lets it follow the rest of the take" {
+test "an early answer lets the counter follow the rest of the take" {
   tab = start_take(:a, 1)
   listen(5300ms)
   tab.click("Skipped ahead")
   expect readings(tab, 4s) == counting(12, 18)
 }
 
-test "another tab's answer doesn't set it counting while he talks" {
+test "another tab's answer doesn't set the counter going while he talks" {
   tab = start_take(:a, 1)
   store_shelf(tab, [answered(1, 1)])
   expect readings(tab, 10s) == counting(0, 5) + ["--"] + counting(12, 18)
 }
 
-test "it jumps with the song in an uncovered replay" {
+test "the counter jumps with the song in an uncovered replay" {
   tab = start_take(:a, 1)
   answer_takes(tab, "a")
   tab.click("Hear what he covered")
   expect readings(tab, 10s) == counting(0, 8) + counting(12, 18)
 }
 
-test "it follows a take that's heard again from either report" {
+test "the counter follows a take that's heard again from either report" {
   tab = open_game()
   store_shelf(tab, [answered(1, 10)])
   tab.click("Hear take 5")
@@ -101,7 +101,7 @@ test "it follows a take that's heard again from either report" {
 }
 
 // The last take's music comes back at beat 26.
-test "the report keeps the last reading, unless opening it stopped the sound" {
+test "the report keeps the counter's last reading, unless opening it stopped the sound" {
   (pause, digits) = each((0s, "--"), (5s, "32"))
   tab = start_take(:a, 10)
   answer_takes(tab, "b")
@@ -113,7 +113,7 @@ test "the report keeps the last reading, unless opening it stopped the sound" {
 }
 
 // In this take he cuts in at beat 4, and the song is due at 21.
-test "on side B it has no reading until there's a mark, and then follows that and the comeback" {
+test "on side B the counter has no reading until there's a mark, then follows it and the comeback" {
   set_time_limit(120s)
   tab = start_take(:b, 1)
   expect readings(tab, 14s) == counting(0, 3) + ["--"] and tab.is_enabled("A beat later")
@@ -128,13 +128,13 @@ test "on side B it has no reading until there's a mark, and then follows that an
   expect readings(tab, 5s) == counting(21, 27)
 }
 
-test "a browser with no sound has no reading" with Speaker = FakeSpeaker { works: false } {
+test "with no sound, the counter has no reading" with Speaker = FakeSpeaker { works: false } {
   tab = open_game()
   tab.click("Phrase 2")
   expect readings(tab, 1s) == ["--"]
 }
 
-test "a screen reader can read it, but isn't told of each change" {
+test "a screen reader can read the counter, but isn't told of each change" {
   tab = open_game()
   tab.click("Phrase 2")
   listen(800ms)
@@ -145,7 +145,7 @@ test "a screen reader can read it, but isn't told of each change" {
 }
 
 // This runs in Chromium. site/test/digits.mjs measures the digits themselves.
-test "on a small phone it's on the case, and clear of the cassette's label" {
+test "on a small phone the counter is on the case, and clear of the cassette's label" {
   set_time_limit(120s)
   tab = open_game()
   tab.resize(320, 700)

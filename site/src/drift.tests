@@ -37,7 +37,7 @@ test "two sides are pooled before any drift is dropped" {
   expect kept_drifts(right + fast) == [0, 0, 0, 0, 7, 7, 8, 8] and verdict(right + fast) == :fast(4)
 }
 
-// The ticket's rules, in floating point and with no sorting.
+// README.md's rules for side B, in floating point and with no sorting.
 fn plain_verdict(marks: [Mark]) -> Verdict {
   if F64(marks.count(mark => [8, 16, 24, 32].has(mark.beat))) >= 0.75 * F64(marks.size) {
     return :phrase
@@ -64,7 +64,7 @@ fn plain_verdict(marks: [Mark]) -> Verdict {
 
 type Slip = Int where -3 <= it <= 3
 
-test "the verdict agrees with a plain reading" (first: SongNumber, lean: Slip, slips: [Slip; 24]) {
+test "the verdict agrees with a plain model" (first: SongNumber, lean: Slip, slips: [Slip; 24]) {
   var marks = List<Mark>()
   for side in 0..3 {
     for gap in Tape(1 + (first + side) % 99_999).b_gaps {

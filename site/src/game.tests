@@ -105,7 +105,7 @@ test "the bare address follows answers that come back just after the page opens"
   expect not tab.address().starts_with("/?tape=1&") and tab.is_visible("Start taping")
 }
 
-test "but no save takes away a tape that was named, chosen, played or looked at for a while" {
+test "no save takes away a tape that was named, chosen, played or looked at for a while" {
   (address, button, pause) = each<(Str, Str?, Duration)>(
     ("/?tape=2", none, 0s),
     ("/", some("Flip the tape"), 0s),

@@ -55,7 +55,7 @@ test "a head that jumps to the start of a phrase is found out, whichever way it 
   expect verdicts.count(it => it == :phrase) == 20
 }
 
-test "so is one that's a tenth or more too fast or too slow, at any pace" {
+test "a head that's a tenth or more too fast or too slow is found out, at any pace" {
   percent = each(10..=50)
   (sign, habit) = each((1, Habit.fast), (-1, Habit.slow))
   verdicts =

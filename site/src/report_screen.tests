@@ -25,7 +25,7 @@ test "a player who gains a fifth on the long takes is told so" {
   expect tab.texts(css("tbody .right")) == List.filled(5, "Right")
 }
 
-test "each other kind of player gets their own verdict" {
+test "on side A, a steady, slow, jumping or erratic player gets their own verdict" {
   set_time_limit(120s)
   (letters, verdict) = each(
     ("acaabbaacb", "keeps time"),
@@ -96,7 +96,7 @@ test "side B's report pictures the drifts around zero, and shows which were drop
   }
 }
 
-test "each other kind of marker gets their own verdict" {
+test "on side B, a steady, slow, jumping or erratic player gets their own verdict" {
   (ahead, verdict) = each(
     ([0, 0, 0, 0, 0, 0, 0, 0], "keeps time"),
     ([-1, -1, -1, -1, -1, -1, -1, -1], "runs about 7% slow"),

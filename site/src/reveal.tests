@@ -65,7 +65,7 @@ test "in every take on side A, the reveal numbers its place as the counter does"
   }
 }
 
-test "and on side B, so do the mark and its reveal" {
+test "in every take on side B, the mark and its reveal number their places as the counter does" {
   set_time_limit(120s)
   tab = start_take(:b, 1)
   for gap in Tape(1).b_gaps {
