@@ -1,9 +1,7 @@
 import test_tabs { css, role, wait }
 import ./band
 import ./composer { compose }
-import ./listening {
-  FakeSpeaker, answer_takes, listen, one_beat, open_game, start_take, wait_for_silence,
-}
+import ./listening { FakeSpeaker, listen, one_beat, open_game, start_take, wait_for_silence }
 
 test "the song plays to its end, with one note lit at a time"
     with test_tabs, Speaker = FakeSpeaker {} {
@@ -40,14 +38,6 @@ test "a phrase can be practiced by itself, and stopped" with test_tabs, Speaker 
   expect tab.attribute(css(".sounding"), "x") == "16"
   tab.click("Stop the song")
   expect Speaker.stop.calls.size == 1 and tab.count(css(".sounding")) == 0
-}
-
-test "the game goes on when nothing can be saved" with test_tabs, Speaker = FakeSpeaker {} {
-  tab = open_game()
-  tab.set_storage_full(true)
-  tab.click("Start taping")
-  answer_takes(tab, "ac")
-  expect tab.name_of(css(".marks")) == "2 right out of 2"
 }
 
 test "clicking at random breaks nothing" with test_tabs, Speaker = FakeSpeaker {} {

@@ -108,3 +108,16 @@ test "on side B, a steady, slow, jumping or erratic player gets their own verdic
   store_shelf(tab, [marked(1, ahead)])
   expect heading(tab) == "The tune in your head {verdict}"
 }
+
+test "a finished tape can be shared, left for a new one and opened again" {
+  set_time_limit(120s)
+  tab = open_game()
+  finish_tape(tab, "acaabbaacb")
+  tab.click("Copy a link to this tape")
+  expect tab.copied() is some(link) and link.starts_with("http") and link.ends_with("/?tape=1")
+  tab.click("Tape a new song")
+  expect tab.is_visible("Start taping") and tab.address() != "/?tape=1"
+  expect tab.texts(css(".shelf small")) == ["10 of 10"]
+  tab.click(css(".shelf a", showing: "Side A"))
+  expect heading(tab) == "The tune in your head keeps time"
+}

@@ -59,3 +59,13 @@ pub fn store_shelf(tab: BrowserTab, sides: [Played]) {
   tab.store(:unsent, "shelf", json.encode(shelf_with(sides)))
   listen(300ms)
 }
+
+// The shelf as the page wrote it before side B. Each answer is "carried on".
+pub fn old_shelf(tapes: [(SongNumber, Size)]) -> Text {
+  entries = tapes.map(((number, takes)) => {
+    given = Tape(number).cuts[..takes].map(cut => json.fill(`{"cut":?,"said":"faithful"}`, cut))
+    `[` + "{number}" + `,{"title":"Old","answers":[` + given.join(",") + `]}]`
+  })
+
+  `{"tapes":[` + entries.join(",") + `]}`
+}

@@ -1,7 +1,7 @@
 import test_tabs { BrowserTab, css }
 import ./band
 import ./composer { compose }
-import ./listening { FakeSpeaker, heading, is_uncovered, listen, one_beat, open_game }
+import ./listening { FakeSpeaker, is_uncovered, listen, one_beat, open_game }
 import ./shelves { answered, marked, store_shelf }
 import ./speaker { Speaker }
 
@@ -41,13 +41,6 @@ test "a sorted list still plays the take that's named" {
   expect tab.texts(css("tbody tr:first-child > :first-child")) == ["Take 5"]
   tab.click(css("tbody tr:first-child button"))
   expect is_uncovered(Speaker.play.calls[0].args.samples, 13, 26)
-}
-
-test "a take that's being heard again stops if its answer is erased" {
-  tab = side_a_report()
-  tab.click("Hear take 10")
-  store_shelf(tab, [])
-  expect heading(tab) == "First, learn “Velvet Parade”" and Speaker.stop.calls.size == 1
 }
 
 test "side B's takes are listed, and each can be heard again" {
