@@ -31,7 +31,7 @@ $ stet test site/src/reveal.tests --only "makes room"
 @ game.stet
 - (deck.beat - F64(@cut.gap.leaves)) * F64(@beat_size)
 + deck.beat * F64(@beat_size)
-$ stet test site/src/take_screen.tests --only "pile up"
+$ stet test site/src/boombox.tests --only "pile up"
 
 * cover: the song is mixed into the talk as it's recorded
 @ recording.stet
@@ -40,7 +40,7 @@ $ stet test site/src/take_screen.tests --only "pile up"
 +   start = cut.gap.leaves * @beat_size
 +   @splice(cut, List.filled_by(spoken.size, i => spoken[i] + 0.3 * @samples[start + i]))
 $ stet prove record_take
-$ stet test site/src/take_screen.tests --only "no stretch"
+$ stet test site/src/game.tests --only "no stretch"
 
 * cover: the game mixes the song into a recorded take
 @ game.stet
@@ -53,7 +53,7 @@ $ stet test site/src/take_screen.tests --only "no stretch"
 +       deck.play(:interrupted, samples, @beat_size)
 +     }
 $ stet prove
-$ stet test site/src/take_screen.tests --only "no stretch"
+$ stet test site/src/game.tests --only "no stretch"
 
 * cover: the deck changes a take on its way to the speaker
 @ deck.stet
@@ -176,13 +176,13 @@ $ stet test site/src/tape.tests --only "always been"
 @ game.stet
 - pub live tape = Tape(@number)
 + pub live tape = Tape(1 + (@number - 1) % 65_536)
-$ stet test site/src/take_screen.tests --only "a link plays"
+$ stet test site/src/game.tests --only "a link plays"
 
 * cover: he runs out of words in a long take
 @ game.stet
 - size.ceil_div(samples_per_millisecond))
 + min(10_000, size.ceil_div(samples_per_millisecond)))
-$ stet test site/src/take_screen.tests --only "a link plays"
+$ stet test site/src/game.tests --only "a link plays"
 
 * report: a steady player is told that they're hard to pin down
 @ reading.stet
@@ -277,7 +277,7 @@ $ stet prove site/src/shelf.stet
 @ game.stet
 - (@picked_at else return) + 10s
 + (@picked_at else return) + 0s
-$ stet test site/src/game.tests --only "come back"
+$ stet test site/src/address.tests --only "come back"
 
 * counter: it keeps count while he talks
 @ counter.stet
@@ -290,7 +290,7 @@ $ stet build && SITE=site/tmp/site site/test/marking.mjs
 @ game.stet
 - @take_index < @takes_done
 + @take_index <= @takes_done
-$ stet test site/src/boombox.tests --only "until the answer"
+$ stet test site/src/counter.tests --only "until the answer"
 $ stet build && SITE=site/tmp/site site/test/marking.mjs
 
 * counter: it doesn't jump with the song
@@ -315,13 +315,13 @@ $ stet build && SITE=site/tmp/site site/test/digits.mjs
 @ take_screen.stet
 - on.keydown.enter.prevent
 + on.keydown.enter
-$ stet test site/src/take_screen.tests --only "holding it"
+$ stet test site/src/marking.tests --only "holding it"
 
 * side B: an Enter that was already down confirms the first mark
 @ take_screen.stet
 - if not event.repeat { game.confirm_mark() }
 + game.confirm_mark()
-$ stet test site/src/take_screen.tests --only "down before"
+$ stet test site/src/marking.tests --only "down before"
 
 * damage: a tape with a damaged number pushes out the real one
 @ damage.stet

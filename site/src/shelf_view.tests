@@ -1,5 +1,5 @@
 import json
-import test_tabs { BrowserTab, css, wait }
+import test_tabs { BrowserTab, css }
 import ./listening { FakeSpeaker, answer_takes, listen, open_game }
 import ./shelf { Shelf }
 import ./shelves { Played, answered, marked, marked_right, marks_for, store_shelf }
