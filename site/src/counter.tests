@@ -1,6 +1,7 @@
-import test_tabs { BrowserTab, wait }
+import test_tabs { BrowserTab, css, wait }
 import ./listening {
-  FakeSpeaker, answer_takes, counter_digits, listen, open_game, start_take, step_mark_to,
+  FakeSpeaker, answer_takes, confirm_at, counter_digits, listen, open_game, start_take,
+  step_mark_to,
 }
 import ./shelves { answered, marked, store_shelf }
 import ./speaker { Speaker }
@@ -109,6 +110,29 @@ test "the report keeps the counter's last reading, unless opening it stopped the
   tab.click("See how your head runs")
   expect counter_digits(tab) == digits
   tab.click("Flip the tape")
+  expect counter_digits(tab) == "--"
+}
+
+// The last take's song comes back at beat 17.
+test "side B's report keeps the counter where the comeback ended, unless it cut that short" {
+  (pause, digits) = each((1s, "--"), (4s, "23"))
+  tab = start_take(:b, 8)
+  confirm_at(tab, 6)
+  listen(pause)
+  tab.click("See how your head runs")
+  expect counter_digits(tab) == digits
+}
+
+test "the reading that a report kept outlasts another tab's clearing, but not the next sound" {
+  tab = start_take(:a, 10)
+  answer_takes(tab, "b")
+  listen(5s)
+  tab.click("See how your head runs")
+  store_shelf(tab, [])
+  expect counter_digits(tab) == "32" and tab.texts(css(".controls .primary")) == ["Start taping"]
+  tab.click("Phrase 1")
+  expect readings(tab, 1s) == counting(0, 1)
+  tab.click("Stop the song")
   expect counter_digits(tab) == "--"
 }
 

@@ -1,6 +1,8 @@
 import json
 import test_tabs { BrowserTab, TabStorageArea, css, role }
-import ./listening { FakeSpeaker, answer_takes, clear_shelf, confirm_at, listen, open_game }
+import ./listening {
+  FakeSpeaker, answer_takes, clear_shelf, confirm_at, counter_digits, listen, open_game, start_take,
+}
 import ./shelf { Shelf, ShelvedTape }
 import ./shelves { answered, marked_right, shelf_with }
 import ./song { SongNumber }
@@ -223,6 +225,21 @@ test "every tab is told, and goes on taping, until one of them saves a mark" wit
   listen(300ms)
   expect notices(tab) == [] and notices(marking) == []
   expect shelved_sides(tab) == ["2 of 2 so far", "3 of 8 marked"]
+}
+
+test "damage to the tape that's being taped stops its take, and is told" with test_tabs {
+  tab = start_take(:b, 1)
+  for beat in [5, 7] {
+    confirm_at(tab, beat)
+    tab.click("Next take")
+  }
+
+  listen(4s)
+  expect tab.count(css(".on-air")) == 1 and Speaker.stop.calls.size == 0
+  tab.store(:unsent, "shelf", saved_text(tab).replace(`"beat":7`, `"beat":33`))
+  listen(300ms)
+  expect Speaker.stop.calls.size == 1 and counter_digits(tab) == "--"
+  expect tab.is_visible("Start taping") and notices(tab) == [one_tape_lost]
 }
 
 test "the notice outlasts an answer that couldn't be saved" with test_tabs {

@@ -34,3 +34,19 @@ test "another song can be tried, and the first falls silent" {
   tab.click("Play the song")
   expect Speaker.play.calls[1].args.samples != Speaker.play.calls[0].args.samples
 }
+
+test "the song's button is highlighted, except once a sound has been heard to its end" {
+  tab = open_game()
+  tab.set_frame_rate(20)
+  highlighted = css(".controls .primary")
+  expect tab.texts(highlighted) == ["Play the song"]
+  tab.click("Phrase 1")
+  listen(700ms)
+  expect tab.is_visible("Tape counter: 1 beat in")
+  listen(4s)
+  expect tab.texts(highlighted) == ["Start taping"]
+  tab.click("Play the song")
+  listen(1s)
+  tab.click("Stop the song")
+  expect tab.texts(highlighted) == ["Play the song"]
+}

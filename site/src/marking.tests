@@ -159,3 +159,15 @@ test "takes that are due at different places look and sound alike until the mark
     and heard[0] == heard[1]
     and heard[1] == heard[2]
 }
+
+test "the right mouse button places no mark, and the up and down arrows step it" {
+  set_time_limit(120s)
+  tab = start_take(:b, 1)
+  wait_for_silence(tab)
+  tab.right_click("Your mark")
+  expect marked_beat(tab) is none
+  for (key, beat) in [("down", 4), ("down", 4), ("up", 5), ("up", 6), ("up", 7), ("down", 6)] {
+    tab.press_in("Your mark", key)
+    expect marked_beat(tab) == beat
+  }
+}

@@ -121,3 +121,17 @@ test "a finished tape can be shared, left for a new one and opened again" {
   tab.click(css(".shelf a", showing: "Side A"))
   expect heading(tab) == "The tune in your head keeps time"
 }
+
+// The song is due at beat 21, 21, 24, 26, 16, 21, 21 and 17, so the first marks are at 20, 20, 23,
+// 25, 15, 20, 20 and 16.
+test "side B's verdict is on the shelf, and its report gives advice to match" {
+  (ahead, verdict, advice) = each(
+    ([-1, -1, -1, -1, -1, -1, -1, -1], "About 7% slow", "The song gets there before you do."),
+    ([3, -5, 0, 6, 0, 3, 1, 1], "Jumps to a phrase", "A new phrase feels right to you"),
+    ([2, -2, 2, -2, 2, -2, 2, -2], "Hard to pin down", "No one habit explains these answers."),
+  )
+  tab = open_game(address: "/?tape=1&side=b")
+  store_shelf(tab, [marked(1, ahead)])
+  expect tab.texts(css(".shelf small")) == [verdict]
+  expect tab.texts(css(".summary h2 + p"))[0].starts_with(advice)
+}

@@ -153,3 +153,18 @@ test "a mark that's right or ahead is told so, and the next take has no mark" {
   tab.press("enter")
   expect tab.is_visible("Take 6 of 8") and tab.is_disabled("Confirm")
 }
+
+test "side B's reveal follows the song with its playhead, and keeps both of its flags" {
+  tab = start_take(:b, 1)
+  confirm_at(tab, 6)
+  tab.set_frame_rate(20)
+  flags = css(".flagged small")
+  words: List<Text> = ["your mark, 6 beats in", "due here, 21 beats in"]
+  expect tab.texts(flags) == words
+  tab.click("Play the song")
+  listen(5200ms)
+  expect counter_digits(tab) == "09" and tab.texts(flags) == words
+  expect tab.attribute(css(".playhead"), "x1")?.to_float() is some(x) and 9.0 < x < 10.0
+  tab.click("Stop the song")
+  expect counter_digits(tab) == "--" and tab.texts(flags) == words
+}

@@ -1,7 +1,7 @@
 import test_tabs { BrowserTab, css }
 import ./band
 import ./composer { compose }
-import ./listening { FakeSpeaker, is_uncovered, listen, one_beat, open_game }
+import ./listening { FakeSpeaker, counter_digits, is_uncovered, listen, one_beat, open_game }
 import ./shelves { answered, marked, store_shelf }
 import ./speaker { Speaker }
 
@@ -62,6 +62,15 @@ test "side B's takes are listed, and each can be heard again" {
   expect heard[26 * one_beat..] == band.perform(compose(1))[26 * one_beat..]
   tab.press("right")
   expect tab.is_visible("Stop take 4") and tab.stored(:unsent, "shelf") == saved
+}
+
+test "side B's takes sort by their drift, and the first row still plays its own" {
+  tab = side_b_report()
+  tab.click("Drift")
+  expect tab.texts(css("tbody tr > :first-child")) == [3, 6, 2, 7, 1, 8, 4, 5].map(n => "Take {n}")
+  tab.click(css("tbody tr:first-child button"))
+  listen(17s)
+  expect counter_digits(tab) == "30"
 }
 
 fn expect_two_lines_each(tab: BrowserTab, takes: Int) {
