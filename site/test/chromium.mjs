@@ -5,14 +5,15 @@ import { mkdtemp, readFile, rm } from "node:fs/promises";
 import { createServer } from "node:http";
 import { tmpdir } from "node:os";
 import { extname, join } from "node:path";
+import * as pageHelpers from "./page.mjs";
 
 const types = { ".html": "text/html", ".js": "text/javascript", ".css": "text/css" };
 
-// Runs `prepare` in the page before its own code and `play` once it has loaded, and returns what
-// `play` does. Both are sent as text, so they can't use the script's other names. A `phone`
-// gives the width of its screen, and may give the `fontSize` that its browser is set to.
-export const runInPage = (address, prepare, play, phone) =>
-  withProfile((visit) => visit(address, prepare, play, phone));
+// Runs the options' `prepare` in the page before its own code and `play` once it has loaded, and
+// returns what `play` does. Both are sent as text, so of the script's names they can use only those
+// from page.mjs, and the functions that are listed as `helpers`. A `phone` gives the width of its
+// screen, and may give the `fontSize` that its browser is set to.
+export const runInPage = (address, options) => withProfile((visit) => visit(address, options));
 
 // Gives `use` a function like runInPage, whose visits share what the browser has on its disk.
 export async function withProfile(use) {
@@ -20,7 +21,7 @@ export async function withProfile(use) {
   const profile = await mkdtemp(join(tmpdir(), "chromium-"));
   const origin = `http://127.0.0.1:${server.address().port}`;
   try {
-    return await use((address, ...rest) => visit(profile, origin + address, ...rest));
+    return await use((address, options) => visit(profile, origin + address, options));
   } finally {
     server.close();
     await rm(profile, { recursive: true, force: true, maxRetries: 10 });
@@ -28,7 +29,7 @@ export async function withProfile(use) {
 }
 
 // A visit ends as a crash would, with all of the browser's processes killed.
-async function visit(profile, url, prepare, play, phone) {
+async function visit(profile, url, { prepare = () => {}, play, helpers = [], phone }) {
   const browser = launch(profile);
   const ended = once(browser, "close");
   const deadline = setTimeout(() => browser.kill("SIGKILL"), 120_000);
@@ -41,7 +42,8 @@ async function visit(profile, url, prepare, play, phone) {
     const screen = { width: phone?.width, height: 700, deviceScaleFactor: 1, mobile: true };
     if (phone) await tell("Emulation.setDeviceMetricsOverride", screen);
     if (phone?.fontSize) await tell("Page.setFontSizes", { fontSizes: { standard: phone.fontSize } });
-    await tell("Page.addScriptToEvaluateOnNewDocument", { source: `(${prepare})()` });
+    const source = [...Object.values(pageHelpers), ...helpers, `(${prepare})()`].join(";\n");
+    await tell("Page.addScriptToEvaluateOnNewDocument", { source });
     await Promise.all([next("Page.loadEventFired"), tell("Page.navigate", { url })]);
     const { result, exceptionDetails } = await tell("Runtime.evaluate", {
       expression: `(${play})()`,

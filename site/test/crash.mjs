@@ -2,9 +2,10 @@
 // Answers some takes, kills Chromium, and looks at the shelf after it has started again.
 import assert from "node:assert/strict";
 import { withProfile } from "./chromium.mjs";
+import { all, press, sleep } from "./page.mjs";
 
-function preparePage() {
-  // The sound card's clock races, so that each take is over at once.
+// The sound card's clock races, so that each take is over at once.
+function prepare() {
   window.AudioContext = class extends OfflineAudioContext {
     constructor() {
       super(1, 48_000, 48_000);
@@ -16,14 +17,10 @@ function preparePage() {
       return performance.now();
     }
   };
-  window.sleep = (seconds) => new Promise((resolve) => setTimeout(resolve, 1000 * seconds));
-  window.readShelf = () => document.querySelector(".shelf small")?.textContent;
-  window.press = async (label) => {
-    const button = () =>
-      [...document.querySelectorAll("button:enabled")].find((it) => it.textContent.includes(label));
-    while (!button()) await sleep(0.05);
-    button().click();
-  };
+}
+
+function readShelf() {
+  return document.querySelector(".shelf small")?.textContent;
 }
 
 async function answerThreeTakes() {
@@ -52,19 +49,21 @@ async function markThreeTakes() {
 
 async function readOffer() {
   await sleep(4);
-  const labels = [...document.querySelectorAll(".controls button")].map((it) => it.textContent);
+  const labels = all(".controls button").map((it) => it.textContent);
   return [location.search, labels.find((label) => /take|taping/.test(label))];
 }
 
+const playing = (play) => ({ prepare, play, helpers: [readShelf] });
+
 await withProfile(async (visit) => {
-  assert.equal(await visit("/?tape=1", preparePage, answerThreeTakes), "1 of 3 so far");
-  const shelf = await visit("/?tape=1", preparePage, comeBack);
+  assert.equal(await visit("/?tape=1", playing(answerThreeTakes)), "1 of 3 so far");
+  const shelf = await visit("/?tape=1", playing(comeBack));
   assert.equal(shelf, "1 of 3 so far", `after a crash the shelf has every answer, not "${shelf}"`);
 });
 
 // The page picks its tape as it opens, which is before the crash's losses have been put back.
 await withProfile(async (visit) => {
-  await visit("/?tape=1", preparePage, markThreeTakes);
-  const offer = await visit("/", preparePage, readOffer);
+  await visit("/?tape=1", playing(markThreeTakes));
+  const offer = await visit("/", playing(readOffer));
   assert.deepEqual(offer, ["?tape=1&side=b", "Go on with take 4"]);
 });

@@ -2,25 +2,11 @@
 // Checks that the picture follows the sound that reaches the ear, which a device may hold back.
 import assert from "node:assert/strict";
 import { runInPage } from "./chromium.mjs";
-
-// The sound card's clock is set by hand, and it notes when the latest sound was to start.
-function preparePage() {
-  window.AudioContext = function () {
-    window.soundCard = new OfflineAudioContext(1, 48_000, 48_000);
-    soundCard.resume = async () => {};
-    return Object.defineProperty(soundCard, "currentTime", { value: 0, writable: true });
-  };
-  AudioBufferSourceNode.prototype.start = (when) => (soundCard.startedAt = when);
-}
+import { button, playTo, press, useHandSetSoundCard } from "./page.mjs";
 
 // In tape 1's first take, he talks from beat 6 to beat 9, at 110 beats a minute.
 async function watchTake() {
-  const frame = () => new Promise(requestAnimationFrame);
-  const button = (label) =>
-    [...document.querySelectorAll("button")].find((it) => it.textContent.includes(label));
-  while (!button("Start taping")) await frame();
-  button("Start taping").click();
-  await frame();
+  await press("Start taping");
 
   const beats = [0, 0.5, 3, 5.98, 6.02, 8.9, 8.98, 9.02, 12];
 
@@ -39,9 +25,7 @@ async function watchTake() {
       delete soundCard.outputLatency;
       Object.assign(soundCard, device);
       const delay = (device.baseLatency ?? 0) + (device.outputLatency ?? 0);
-      soundCard.currentTime = soundCard.startedAt + (beat * 60) / 110 + delay;
-      await frame();
-      await frame();
+      await playTo((beat * 60) / 110 + delay);
       pictures.push({
         beat,
         device,
@@ -55,7 +39,7 @@ async function watchTake() {
   return pictures;
 }
 
-const pictures = await runInPage("/?tape=1", preparePage, watchTake);
+const pictures = await runInPage("/?tape=1", { prepare: useHandSetSoundCard, play: watchTake });
 for (const { beat, device, playhead, digits, isOnAir, canAnswer } of pictures) {
   const when = `when beat ${beat} is heard on ${JSON.stringify(device)}`;
   assert.equal(canAnswer, beat >= 9, `answers open just as the music returns, ${when}`);

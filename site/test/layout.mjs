@@ -2,15 +2,11 @@
 // Plays both sides on two phones, and measures each screen. A page test can't set the font's size.
 import assert from "node:assert/strict";
 import { runInPage } from "./chromium.mjs";
+import { all, playTo, press, useHandSetSoundCard, waitFor } from "./page.mjs";
 
-// The sound card's clock is set by hand. The shelf has the longest words that one can have, and a
-// damaged tape for the notice.
-function preparePage() {
-  window.AudioContext = function () {
-    window.soundCard = new OfflineAudioContext(1, 48_000, 48_000);
-    soundCard.resume = async () => {};
-    return Object.defineProperty(soundCard, "currentTime", { value: 0, writable: true });
-  };
+// The shelf has the longest words that one can have, and a damaged tape for the notice.
+function prepare() {
+  useHandSetSoundCard();
   const gap = { leaves: 4, returns: 20 };
   const answers = Array(10).fill({ cut: { gap, talk: 16 }, said: "faithful" });
   const tape = (beat) => ({ title: "Borrowed Telephone", answers, marks: Array(8).fill({ gap, beat }) });
@@ -20,21 +16,6 @@ function preparePage() {
 
 async function playBothSides() {
   const faults = new Map();
-  const frame = () => new Promise(requestAnimationFrame);
-  const all = (selector, within = document) => [...within.querySelectorAll(selector)];
-  const button = (label) => all("button:enabled").find((it) => it.textContent.includes(label));
-
-  async function press(label) {
-    while (!button(label)) await frame();
-    button(label).click();
-    await frame();
-  }
-
-  async function wait(seconds) {
-    soundCard.currentTime += seconds;
-    await frame();
-    await frame();
-  }
 
   // His bubble is meant to cover the cassette, and to lose its oldest lines.
   const isSeen = (element) =>
@@ -124,16 +105,16 @@ async function playBothSides() {
     if (take === 0) await look(`learning side ${side}`);
     await press(take === 0 ? "Start taping" : "Next take");
     await look(`side ${side}'s lead-in`);
-    while (!document.querySelector(".on-air")) await wait(1);
+    for (let seconds = 1; !document.querySelector(".on-air"); seconds++) await playTo(seconds);
     await look(`side ${side}'s talk`);
     await press("Stop the tape");
     await look(`side ${side}'s stopped take`);
     await press("Start this take again");
-    await wait(30);
+    await playTo(30);
     await look(`side ${side}'s question`);
   }
 
-  while (!button("Start taping")) await frame();
+  await waitFor(".phrases");
   for (let take = 0; take < 10; take++) {
     await startTake("A", take);
     await press(["Carried on", "Slipped back", "Skipped ahead"][take % 3]);
@@ -158,8 +139,7 @@ async function playBothSides() {
   await look("the question about clearing", document.querySelector("dialog[open]"));
   await press("Cancel");
   await press("Copy a link");
-  while (!document.querySelector(".toast")) await frame();
-  await look("the word about the link", document.querySelector(".toast"));
+  await look("the word about the link", await waitFor(".toast"));
 
   const fontSize = parseFloat(getComputedStyle(document.documentElement).fontSize);
   return { width: document.documentElement.clientWidth, fontSize, faults: [...faults.values()] };
@@ -168,7 +148,7 @@ async function playBothSides() {
 // The second tape has the widest title, and a number of five digits.
 for (const tape of [1, 99_917]) {
   const phones = [{ width: 390, fontSize: 24 }, { width: 320, fontSize: 16 }];
-  const play = (phone) => runInPage(`/?tape=${tape}`, preparePage, playBothSides, phone);
+  const play = (phone) => runInPage(`/?tape=${tape}`, { prepare, play: playBothSides, phone });
   const found = [await play(phones[0]), await play(phones[1])];
   assert.deepEqual(found, phones.map((phone) => ({ ...phone, faults: [] })));
 }

@@ -2,43 +2,17 @@
 // Plays side B on the built page's real speaker, and looks for anything that gives a take away.
 import assert from "node:assert/strict";
 import { runInPage } from "./chromium.mjs";
-
-// The sound card's clock is set by hand, and it notes each sound that's started or stopped.
-function preparePage() {
-  window.AudioContext = function () {
-    window.soundCard = new OfflineAudioContext(1, 48_000, 48_000);
-    soundCard.resume = async () => {};
-    return Object.defineProperty(soundCard, "currentTime", { value: 0, writable: true });
-  };
-  AudioBufferSourceNode.prototype.start = function (when) {
-    Object.assign(soundCard, { startedAt: when, sound: this.buffer });
-  };
-  AudioBufferSourceNode.prototype.stop = () => (soundCard.sound = null);
-}
+import { pictureWithout, playTo, press, useHandSetSoundCard } from "./page.mjs";
 
 // Tape 1 is at 110 beats a minute. Each pair is where he cuts in, and where the song is due.
 async function markTakes() {
   const takes = [[4, 21], [6, 21], [5, 24], [6, 26], [4, 16], [5, 21], [8, 21], [5, 17]];
-  const frame = () => new Promise(requestAnimationFrame);
-  const button = (label) =>
-    [...document.querySelectorAll("button")].find((it) => it.textContent.includes(label));
   const beatsPlaying = () => Math.round(((soundCard.sound?.duration ?? 0) * 110) / 60);
-
-  async function press(label) {
-    while (!button(label)) await frame();
-    button(label).click();
-    await frame();
-  }
 
   // All that's drawn at this beat, apart from the count of takes, his words and the cones.
   async function pictureAt(beat) {
-    soundCard.currentTime = soundCard.startedAt + (beat * 60) / 110;
-    await frame();
-    await frame();
-    const body = document.body.cloneNode(true);
-    const parts = body.querySelectorAll(".counter, .shelf, .bubble p, .on-air g.moving");
-    for (const part of parts) part.remove();
-    return body.innerHTML;
+    await playTo((beat * 60) / 110);
+    return pictureWithout(".counter, .shelf, .bubble p, .on-air g.moving");
   }
 
   const played = [];
@@ -63,7 +37,8 @@ async function markTakes() {
   return { played, verdict: document.querySelector(".inlay h2").textContent };
 }
 
-const { played, verdict } = await runInPage("/?tape=1&side=b", preparePage, markTakes);
+const options = { prepare: useHandSetSoundCard, play: markTakes };
+const { played, verdict } = await runInPage("/?tape=1&side=b", options);
 for (const { due, sounds, talking, marking } of played) {
   assert.deepEqual(sounds, [due, 2, 1, 0, 6], "the take, marks at 30 to 32, and the song are heard");
   assert.equal(new Set(talking).size, 1, "nothing moves while he talks");

@@ -3,6 +3,7 @@
 // offline in place of a sound card, so the sound and the picture can be compared at exact times.
 import assert from "node:assert/strict";
 import { runInPage } from "./chromium.mjs";
+import { all, button, pictureWithout, press, redraw } from "./page.mjs";
 
 // A sound card's rate, which isn't the page's.
 const rate = 48_000;
@@ -17,7 +18,7 @@ const notes = [
   [48, 80], [51, 78], [52, 76], [54, 73], [55, 71], [56, 69], [58, 68], [60, 66],
 ];
 
-function preparePage() {
+function prepare() {
   // He says the same on every run, so that a failure can be repeated.
   let seed = 1;
   crypto.getRandomValues = (numbers) => {
@@ -54,35 +55,22 @@ function preparePage() {
 
 // Plays the song through, starts a take while the song is playing again, and stops a second take.
 async function playSession() {
-  const frame = () => new Promise(requestAnimationFrame);
-  const button = (label) =>
-    [...document.querySelectorAll("button")].find((it) => it.textContent.includes(label));
-
-  // All that's drawn, apart from his words and the loudspeakers' cones, which move with his voice.
-  function stillPart() {
-    const body = document.body.cloneNode(true);
-    for (const part of body.querySelectorAll(".bubble p, g.moving")) part.remove();
-    return body.innerHTML;
-  }
-
   const pictures = [];
   let tenths = 0;
   async function pressAndListen(label, seconds) {
-    while (!button(label)) await frame();
-    button(label).click();
-    await frame();
+    await press(label);
     for (const end = tenths + 10 * seconds; tenths < end; ) {
       await soundCard.playUntil(++tenths / 10);
-      await frame();
-      await frame();
+      await redraw();
       pictures.push({
         at: Math.round(soundCard.currentTime * soundCard.sampleRate),
         playhead: document.querySelector(".playhead")?.getAttribute("x1"),
         digits: document.querySelector(".digits").textContent,
         isOnAir: document.querySelector(".on-air") !== null,
         canAnswer: button("Carried on")?.disabled === false,
-        still: stillPart(),
-        cones: [...document.querySelectorAll("g.moving")].map((it) => it.getAttribute("transform")),
+        // His words and the loudspeakers' cones move with his voice.
+        still: pictureWithout(".bubble p, g.moving"),
+        cones: all("g.moving").map((it) => it.getAttribute("transform")),
         animations: document.getAnimations().filter((it) => !(it instanceof CSSTransition)).length,
       });
     }
@@ -99,7 +87,7 @@ async function playSession() {
   return { pictures, sound: reader.result.split(",")[1] };
 }
 
-const session = await runInPage("/?tape=1", preparePage, playSession);
+const session = await runInPage("/?tape=1", { prepare, play: playSession });
 const sound = new Float32Array(Uint8Array.from(Buffer.from(session.sound, "base64")).buffer);
 
 const peak = (samples) => samples.reduce((most, sample) => Math.max(most, Math.abs(sample)), 0);
