@@ -39,14 +39,14 @@ $ stet test site/src/boombox.tests --only "pile up"
 +   spoken = voice.speak(babble, cut.talk * @beat_size)
 +   start = cut.gap.leaves * @beat_size
 +   @splice(cut, List.filled_by(spoken.size, i => spoken[i] + 0.3 * @samples[start + i]))
-$ stet prove record_take
+$ stet prove record_interrupted
 $ stet test site/src/game.tests --only "no stretch"
 
 * cover: the game mixes the song into a recorded take
 @ game.stet
--     :a => deck.play(:interrupted, @master.record_take(@cut, new_babble()), @beat_size)
+-     :a => deck.play(:interrupted, @master.record_interrupted(@cut, new_babble()), @beat_size)
 +     :a => {
-+       var samples = @master.record_take(@cut, new_babble())
++       var samples = @master.record_interrupted(@cut, new_babble())
 +       for i in @cut.gap.leaves * @beat_size..@cut.due() * @beat_size {
 +         samples[i] += 0.3 * @master.samples[i]
 +       }

@@ -18,7 +18,7 @@ with Speaker = WebAudio {}
 // The deck is handed a take just as it was recorded, with nothing mixed in afterward.
 claim before deck.play(track, samples, _) {
   match track {
-    :interrupted => any Master.record_take returned recorded { identical(recorded, samples) }
+    :interrupted => any Master.record_interrupted returned recorded { identical(recorded, samples) }
     :until_silence => any Master.record_until_silence returned recorded {
       identical(recorded, samples)
     }

@@ -57,7 +57,7 @@ pub proof fn names_the_beat_heard(
   claim if reading(:interrupted, cut, heard, true) is some(place) {
     0 <= place < 32
       and identical(
-        master.record_take(cut, babble)[heard * master.beat_size + into],
+        master.record_interrupted(cut, babble)[heard * master.beat_size + into],
         master.samples[place * master.beat_size + into],
       )
   }

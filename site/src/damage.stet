@@ -93,6 +93,6 @@ spec fn is_alone(entries: [Entry?], at: Size) -> Bool {
 fn is_own(number: SongNumber, shelved: ShelvedTape) -> Bool {
   tape = Tape(number)
   shelved.title == tape.song.title
-    and shelved.answers.map(answer => answer.cut) == tape.cuts[..shelved.answers.size]
+    and shelved.answers.map(answer => answer.cut) == tape.a_cuts[..shelved.answers.size]
     and shelved.marks.map(mark => mark.gap) == tape.b_gaps[..shelved.marks.size]
 }

@@ -53,7 +53,7 @@ pub live screen: Screen = if @is_taping {
 
 pub live cut = @tape.cut_for(@side, @take_index)
 pub live answer = if @side == :a { @answers.get(@take_index) } else { none }
-pub live confirmed = if @side == :b { @marks.get(@take_index) } else { none }
+pub live mark = if @side == :b { @marks.get(@take_index) } else { none }
 
 // The announcer says something new each time, so that his words can't be learned as a clock.
 var babble = Babble(0, 0)
@@ -62,7 +62,7 @@ pub live progress: Progress = match deck.track {
   some(:interrupted | :until_silence) if deck.beat < F64(@cut.gap.leaves) => :lead_in
   some(:interrupted | :until_silence) if deck.beat < F64(@cut.due()) => :talking
   some(:interrupted) => :returned
-  some(:until_silence | :from_mark(_)) if @confirmed is none => :marking
+  some(:until_silence | :from_mark(_)) if @mark is none => :marking
   else => :stopped
 }
 
@@ -107,7 +107,7 @@ pub fn play_phrase(phrase: Int) {
 
 pub fn play_take() {
   match @side {
-    :a => deck.play(:interrupted, @master.record_take(@cut, new_babble()), @beat_size)
+    :a => deck.play(:interrupted, @master.record_interrupted(@cut, new_babble()), @beat_size)
     :b => deck.play(:until_silence, @master.record_until_silence(@cut, new_babble()), @beat_size)
   }
 }
@@ -180,7 +180,7 @@ pub fn confirm_mark() {
   saved.change(it => it.record_mark(song.number, song.title, index, given))
 
   // The shelf refuses a mark if another tab has just erased the earlier ones.
-  if @confirmed is some(mark) {
+  if @mark is some(mark) {
     deck.play(:comeback, @master.record_comeback(mark.gap), @beat_size)
   }
 }

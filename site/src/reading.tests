@@ -4,7 +4,7 @@ import ./tape { Tape }
 
 // The verdicts that a player who answers in this way gets from a hundred tapes.
 fn verdicts_for(say: fn(Cut) -> Outcome) -> List<Habit?> {
-  List.filled_by(100, i => verdict(Tape(i + 1).cuts.map(cut => Answer { cut, said: say(cut) })))
+  List.filled_by(100, i => verdict(Tape(i + 1).a_cuts.map(cut => Answer { cut, said: say(cut) })))
 }
 
 test "one tape usually finds a head's habit, and never gives it another fault" {
@@ -26,7 +26,7 @@ test "one tape usually finds a head's habit, and never gives it another fault" {
 fn shelf_verdicts(place: fn(Cut) -> F64) -> List<Habit?> {
   var answers = List<Answer>()
   for number in 1..=100 {
-    for cut in Tape(number).cuts {
+    for cut in Tape(number).a_cuts {
       surprise = F64(cut.gap.returns) - place(cut)
       said: Outcome = if surprise.abs() < 1.0 {
         :faithful

@@ -11,7 +11,7 @@ const mark_beats = 2
 pub data Master { samples: List<F32>, beat_size: Size } where samples.size == song_beats * beat_size
 
 // This takes the announcer's words and not his sound, so no caller can mix the song into him.
-pub fn Master.record_take(self, cut: Cut, babble: Babble) -> List<F32> {
+pub fn Master.record_interrupted(self, cut: Cut, babble: Babble) -> List<F32> {
   spec talk = voice.speak(babble, cut.talk * @beat_size)
   claim @surrounds_talk(cut, result)
 

@@ -13,7 +13,8 @@ test "a take that skips two beats" {
 
 test "even an announcer who says nothing lets none of the song through" {
   cut = Gap { leaves: 4, returns: 8 }.cut(:faithful, 2)
-  expect counting_song().record_take(cut, Babble(0, 0))[3..9] == [3.0, 0.0, 0.0, 0.0, 0.0, 8.0]
+  expect counting_song().record_interrupted(cut, Babble(0, 0))[3..9]
+    == [3.0, 0.0, 0.0, 0.0, 0.0, 8.0]
 }
 
 test "uncovered, a slip back plays two beats twice" {

@@ -37,7 +37,7 @@ view AnswerSummary(answers: [Answer]) {
 
   <hgroup>
     <p class="score">"{reading.score(answers)} of {answers.size} right"</p>
-    <h2>{wording.headline(verdict)}</h2>
+    <h2>{wording.habit_headline(verdict)}</h2>
     <p>{wording.advice(verdict)}</p>
   </hgroup>
   <Meters answers={answers} verdict={verdict}/>

@@ -4,10 +4,10 @@ import ./drift { Mark }
 import ./game
 import ./learn_screen { SongButton }
 import ./reading { Answer }
-import ./roll { Comparison, MarkComparison }
+import ./roll { AnswerComparison, MarkComparison }
 import ./wording
 
-pub view Reveal(answer: Answer) {
+pub view AnswerReveal(answer: Answer) {
   <hgroup role="status">
     <h2>
       if answer.is_right() {
@@ -17,9 +17,9 @@ pub view Reveal(answer: Answer) {
       }
       "It {wording.describe_jump(answer.cut).lower_ascii()}."
     </h2>
-    <p>{wording.explain(answer)}</p>
+    <p>{wording.explain_answer(answer)}</p>
   </hgroup>
-  <Comparison
+  <AnswerComparison
     song={game.tape.song}
     cut={answer.cut}
     take_beat={game.take_beat}

@@ -56,7 +56,7 @@ test "in every take on side A, the reveal numbers its place as the counter does"
   tab = open_game()
   tab.set_frame_rate(10)
   tab.click("Start taping")
-  for cut in Tape(1).cuts {
+  for cut in Tape(1).a_cuts {
     if tab.is_visible("Next take") { tab.click("Next take") }
     listen(cut.due() * 545ms + 300ms)
     tab.click("Carried on")

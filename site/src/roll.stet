@@ -76,7 +76,7 @@ view Flag(beat: Int, children: view(), ...small) {
 }
 
 // The take above the song, with a ribbon from the notes that came back to where they belong.
-pub view Comparison(song: Song, cut: Cut, take_beat: F64?, song_beat: F64?) {
+pub view AnswerComparison(song: Song, cut: Cut, take_beat: F64?, song_beat: F64?) {
   (leaves, returns, due) = (cut.gap.leaves, cut.gap.returns, cut.due())
 
   // A take that slips back can run on past the end of the song.

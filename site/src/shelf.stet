@@ -3,10 +3,10 @@ import json { Json }
 import ./drift { Mark }
 import ./reading { Answer }
 import ./song { SongNumber }
-import ./tape { Side, TapeSide, marks_per_tape, takes_per_tape }
+import ./tape { Side, TapeSide, answers_per_tape, marks_per_tape }
 
 pub data ShelvedTape { title: Text, answers: List<Answer>, marks: List<Mark> = [] }
-  where answers.size <= takes_per_tape and marks.size <= marks_per_tape
+  where answers.size <= answers_per_tape and marks.size <= marks_per_tape
 
 pub ShelvedTape is Json
 
@@ -28,7 +28,7 @@ pub fn Shelf.marks_on(self, number: SongNumber) -> List<Mark> { @tapes.get(numbe
 // Only the first answer to a take counts, whichever tab it comes from.
 pub fn Shelf.record(edit self, number: SongNumber, title: Str, take_index: Int, answer: Answer) {
   spec earlier = old @answers_to(number)
-  claim if take_index == earlier.size and take_index < takes_per_tape {
+  claim if take_index == earlier.size and take_index < answers_per_tape {
     @answers_to(number) == earlier + [answer] and @answered_last == TapeSide { number, side: :a }
   } else {
     identical(self, old self)
@@ -38,7 +38,7 @@ pub fn Shelf.record(edit self, number: SongNumber, title: Str, take_index: Int, 
   claim every other, tape in old @tapes { other == number or @tapes.get(other) == tape }
 
   answers = @answers_to(number)
-  if take_index != answers.size or take_index >= takes_per_tape { return }
+  if take_index != answers.size or take_index >= answers_per_tape { return }
   @tapes[number] = ShelvedTape { title, answers: answers + [answer], marks: @marks_on(number) }
   @answered_last = TapeSide { number, side: :a }
 }

@@ -17,7 +17,7 @@ pub view ShelfView() {
     </header>
     if a_sides.size > 1 {
       verdict = reading.verdict(a_sides.flat_map(tape => tape.answers))
-      <Pooled side={:a} count={a_sides.size} headline={wording.headline(verdict)}/>
+      <Pooled side={:a} count={a_sides.size} headline={wording.habit_headline(verdict)}/>
     }
 
     if b_sides.size > 1 {

@@ -20,7 +20,7 @@ pub data Played {
 
 // The first takes of side A. Each is called a slip back, unless there's a head to answer it.
 pub fn answered(number: SongNumber, takes: Size, head: Head? = none) -> Played {
-  cuts = Tape(number).cuts[..takes]
+  cuts = Tape(number).a_cuts[..takes]
   Played { number, answers: cuts.map(cut => Answer { cut, said: head?.answer(cut) else :back }) }
 }
 
@@ -63,7 +63,7 @@ pub fn store_shelf(tab: BrowserTab, sides: [Played]) {
 // The shelf as the page wrote it before side B. Each answer is "carried on".
 pub fn old_shelf(tapes: [(SongNumber, Size)]) -> Text {
   entries = tapes.map(((number, takes)) => {
-    given = Tape(number).cuts[..takes].map(cut => json.fill(`{"cut":?,"said":"faithful"}`, cut))
+    given = Tape(number).a_cuts[..takes].map(cut => json.fill(`{"cut":?,"said":"faithful"}`, cut))
     `[` + "{number}" + `,{"title":"Old","answers":[` + given.join(",") + `]}]`
   })
 

@@ -5,9 +5,9 @@ import ./deck
 import ./drift { Mark }
 import ./game { Progress }
 import ./reading { Answer, score }
-import ./reveal { MarkReveal, Reveal }
+import ./reveal { AnswerReveal, MarkReveal }
 import ./roll { MarkRoll, TakeRoll }
-import ./tape { marks_per_tape, takes_per_tape }
+import ./tape { answers_per_tape, marks_per_tape }
 import ./tune { song_beats }
 
 pub const answer_keys: List<Command<Outcome>> = [
@@ -34,8 +34,8 @@ pub view TakeScreen() {
     }
   </div>
   if game.answer is some(answer) {
-    <Reveal answer={answer}/>
-  } else if game.confirmed is some(mark) {
+    <AnswerReveal answer={answer}/>
+  } else if game.mark is some(mark) {
     <MarkReveal mark={mark}/>
   } else {
     <Question/>
@@ -44,7 +44,7 @@ pub view TakeScreen() {
 
 view AnswerTally(answers: [Answer]) {
   <span class="marks" role="img" aria-label="{score(answers)} right out of {answers.size}">
-    for i in 0..takes_per_tape {
+    for i in 0..answers_per_tape {
       match answers.get(i) {
         some(answer) if answer.is_right() => <span class="right"><Icon name={icons.check}/></span>
         some(_) => <span class="wrong"><Icon name={icons.x}/></span>

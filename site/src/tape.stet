@@ -24,11 +24,11 @@ const ladder: List<Rung> = [
   Rung { length: 21 },
 ]
 
-pub const takes_per_tape = ladder.size
+pub const answers_per_tape = ladder.size
 pub const marks_per_tape = 8
 
 pub table Side | label: Str | takes: Int {
-  a            | "A"        | takes_per_tape
+  a            | "A"        | answers_per_tape
   b            | "B"        | marks_per_tape
 }
 
@@ -47,18 +47,18 @@ const most_due_on_phrase = 2
 // Wherever he cuts in on side B, the song could be due at any of this many beats, or more.
 const fewest_possible_dues = 4
 
-// `cuts` are side A's takes. On side B he talks for the whole of each gap.
+// These are each side's takes. On side B he talks for the whole of each gap.
 pub type Tape {
   pub readonly song: Song,
-  pub readonly cuts: List<Cut>,
+  pub readonly a_cuts: List<Cut>,
   pub readonly b_gaps: List<Gap>,
 }
-  claim @cuts.size == takes_per_tape
-  claim every cut in @cuts { returns_unmistakably(@song.tune, cut.gap) }
+  claim @a_cuts.size == answers_per_tape
+  claim every cut in @a_cuts { returns_unmistakably(@song.tune, cut.gap) }
   // A jump is 2 or 3 beats, and the song would never have ended while he was talking.
-  claim every cut in @cuts { cut.jump().abs() is 0 | 2 | 3 and cut.due() <= song_beats }
+  claim every cut in @a_cuts { cut.jump().abs() is 0 | 2 | 3 and cut.due() <= song_beats }
   // The first two takes warm up, and the other eight lose more than a phrase, as the report needs.
-  claim every i, cut in @cuts { (cut.gap.length() > beats_per_phrase) == (i >= 2) }
+  claim every i, cut in @a_cuts { (cut.gap.length() > beats_per_phrase) == (i >= 2) }
   claim @b_gaps.size == 8
   claim every gap in @b_gaps { returns_unmistakably(@song.tune, gap) }
   claim every gap in @b_gaps { gap.returns - gap.leaves >= 12 }
@@ -72,23 +72,23 @@ pub fn Tape.new(number: SongNumber) -> Tape {
   song = compose(number)
   gaps = fair_gaps(song.tune)
   var rng = random.stream(number, 1), cuts = List<Cut>()
-  for rung in ladder { cuts.push(deal(edit rng, gaps, rung)) }
-  Tape { song, cuts, b_gaps: deal_side_b(number, gaps) }
+  for rung in ladder { cuts.push(deal_a_cut(edit rng, gaps, rung)) }
+  Tape { song, a_cuts: cuts, b_gaps: deal_side_b(number, gaps) }
 }
 
 pub fn Tape.cut_for(self, side: Side, take_index: Int) -> Cut {
   claim returns_unmistakably(@song.tune, result.gap)
-  claim if side == :a { result == @cuts[take_index] }
+  claim if side == :a { result == @a_cuts[take_index] }
   claim if side == :b { result.gap == @b_gaps[take_index] and result.jump() == 0 }
 
   match side {
-    :a => @cuts[take_index]
+    :a => @a_cuts[take_index]
     :b => Cut { gap: @b_gaps[take_index], talk: @b_gaps[take_index].length() }
   }
 }
 
 // Each outcome is drawn afresh, so earlier answers say nothing about the next.
-fn deal(edit rng: Rng, gaps: [Gap], rung: Rung) -> Cut {
+fn deal_a_cut(edit rng: Rng, gaps: [Gap], rung: Rung) -> Cut {
   claim gaps.has(result.gap) and rung.suits(result.gap)
   claim result.jump().abs() is 0 | 2 | 3
 

@@ -6,7 +6,7 @@ import ./song
 test "the notes heard on return are found once in the song" (number: SongNumber) {
   tape = Tape(number)
   notes = tape.song.tune.notes
-  for gap in tape.cuts.map(cut => cut.gap) + tape.b_gaps {
+  for gap in tape.a_cuts.map(cut => cut.gap) + tape.b_gaps {
     from = gap.returns * 2
     heard = notes.filter(note => from <= note.start < from + 12).map(note => note.pitch)
     var places = 0
@@ -19,7 +19,7 @@ test "the notes heard on return are found once in the song" (number: SongNumber)
 }
 
 test "gaps grow, and four of them end on a phrase" (number: SongNumber) {
-  cuts = Tape(number).cuts
+  cuts = Tape(number).a_cuts
   expect cuts[0].gap.length() <= 7 and cuts[9].gap.length() >= 20
   expect cuts.count(cut => cut.gap.returns is 8 | 16 | 24) == 4
 }
@@ -32,7 +32,10 @@ test "a tape can be dealt for every rhythm" {
 
 test "each answer is right about a third of the time" {
   var outcomes = List<Outcome>()
-  for number in 1..=150 { outcomes.extend(Tape(number).cuts.map(cut => cut.outcome())) }
+  for number in 1..=150 {
+    outcomes.extend(Tape(number).a_cuts.map(cut => cut.outcome()))
+  }
+
   for outcome in Outcome.all {
     expect 440 <= outcomes.count(other => other == outcome) <= 560
   }
@@ -70,7 +73,7 @@ fn describe_label(song: Song) -> Text {
 
 // Each take is the beat where the song leaves, the beats of talk, and the beat where it returns.
 fn describe_takes(tape: Tape) -> Text {
-  tape.cuts.map(cut => "{cut.gap.leaves}+{cut.talk}>{cut.gap.returns}").join(" ")
+  tape.a_cuts.map(cut => "{cut.gap.leaves}+{cut.talk}>{cut.gap.returns}").join(" ")
 }
 
 fn describe_side_b(tape: Tape) -> Text {

@@ -22,7 +22,7 @@ pub fn head_place(answer: Answer) -> Str {
   }
 }
 
-pub fn explain(answer: Answer) -> Text {
+pub fn explain_answer(answer: Answer) -> Text {
   talk = "He talked for {answer.cut.talk} beats."
   if answer.is_right() { return "{talk} You didn't lose the thread." }
   "{talk} You said “{answer.said.label.lower_ascii()}”, as if your head was {head_place(answer)}."
@@ -53,7 +53,7 @@ pub fn describe_loss(loss: Loss) -> Text {
   }
 }
 
-pub table headline(verdict: Habit?) -> Str {
+pub table habit_headline(verdict: Habit?) -> Str {
   some(:steady) => "The tune in your head keeps time"
   some(:fast)   => "The tune in your head runs fast"
   some(:slow)   => "The tune in your head runs slow"
@@ -65,7 +65,7 @@ pub fn drift_headline(verdict: Verdict) -> Text {
   match verdict {
     :fast(percent) => "The tune in your head runs about {percent}% fast"
     :slow(percent) => "The tune in your head runs about {percent}% slow"
-    else => headline(verdict.habit())
+    else => habit_headline(verdict.habit())
   }
 }
 
