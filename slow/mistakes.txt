@@ -10,10 +10,10 @@
 $ stet prove are_uneven
 
 * report: one slip counts as a habit
-@ reading.stet
+@ habits.stet
 - count_matches(:paced(100), answers) + 2
 + count_matches(:paced(100), answers) + 1
-$ stet test site/src/reading.tests --only "one slip"
+$ stet test site/src/habits.tests --only "one slip"
 
 * picture: a take that runs past the end of the song is cut off
 @ roll.stet
@@ -185,7 +185,7 @@ $ stet test site/src/game.tests --only "a link plays"
 $ stet test site/src/game.tests --only "a link plays"
 
 * report: a steady player is told that they're hard to pin down
-@ reading.stet
+@ habits.stet
 - fit(:steady, answers).matches >= 2 * long_takes
 + fit(:steady, answers).matches >= 2 * long_takes and long_takes < 30
 $ stet prove verdict
@@ -243,7 +243,7 @@ $ stet prove
 $ stet test site/src/shelf.tests
 
 * report: a long shelf never gets a habit
-@ reading.stet
+@ habits.stet
 - 2 * long_takes and stands_out(habit, answers)
 + 2 * long_takes and long_takes < 99 and stands_out(habit, answers)
 $ stet prove verdict

@@ -1,4 +1,4 @@
-// Reads how the tune runs in a player's head, from where they marked it on side B.
+// Finds how far the tune drifts in a player's head, from where they marked it on side B.
 import json { Json }
 import ./cut { Beats, Gap }
 import ./heads { Habit }

@@ -7,7 +7,7 @@ import ./counter
 import ./cut { Outcome }
 import ./deck
 import ./drift { Mark }
-import ./reading { Answer }
+import ./habits { Answer }
 import ./recording { Master }
 import ./saved
 import ./signal { samples_per_millisecond }

@@ -1,4 +1,5 @@
 import icons { Icon }
+import ./buttons { FlipButton, SongButton }
 import ./deck
 import ./game
 import ./roll { SongRoll }
@@ -41,16 +42,4 @@ pub view LearnScreen() {
       :b => "You get {game.side.takes} takes, and the announcer talks for a long time in each. When he stops there's silence, and you mark the beat that your head had reached. This side can find even a slight drift."
     }
   </p>
-}
-
-pub view SongButton(...button) {
-  is_playing = game.song_beat is not none
-  <button on.click={if is_playing { deck.eject() } else { game.play_song() }} ...>
-    <Icon name={if is_playing { icons.square } else { icons.play }}/>
-    if is_playing { "Stop the song" } else { "Play the song" }
-  </button>
-}
-
-pub view FlipButton() {
-  <button on.click={game.flip()}><Icon name={icons.repeat}/>"Flip the tape"</button>
 }

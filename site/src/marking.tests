@@ -145,10 +145,10 @@ test "takes that are due at different places look and sound alike until the mark
     tab = start_take(:b, number)
     wait_for_silence(tab)
     expect tab.count(css(`.teeth[transform="rotate(0)"]`)) == 2 and tab.count(css(".playhead")) == 0
-    silent = (tab.texts(css(".inlay > :not(.counter)")), tab.count(css(".lane *")))
+    silent = (tab.texts(css(".inlay > :not(.take-count)")), tab.count(css(".lane *")))
     step_mark_to(tab, 21)
     seen.push(
-      "{silent.0.join(" ")} {silent.1} {tab.texts(css(".inlay > :not(.counter)")).join(" ")}"
+      "{silent.0.join(" ")} {silent.1} {tab.texts(css(".inlay > :not(.take-count)")).join(" ")}"
     )
     heard.push(Speaker.play.calls.last()?.args.samples else [])
     tab.close()

@@ -2,11 +2,11 @@ import browser
 import icons { Icon }
 import router
 import widgets/toasts
+import ./buttons { FlipButton }
 import ./drift { Mark }
 import ./game
+import ./habits { Answer }
 import ./heads { Habit }
-import ./learn_screen { FlipButton }
-import ./reading { Answer }
 import ./take_log { AnswerLog, MarkLog }
 import ./wording
 
@@ -33,10 +33,10 @@ pub view ReportScreen() {
 }
 
 view AnswerSummary(answers: [Answer]) {
-  verdict = reading.verdict(answers)
+  verdict = habits.verdict(answers)
 
   <hgroup>
-    <p class="score">"{reading.score(answers)} of {answers.size} right"</p>
+    <p class="score">"{habits.score(answers)} of {answers.size} right"</p>
     <h2>{wording.habit_headline(verdict)}</h2>
     <p>{wording.advice(verdict)}</p>
   </hgroup>
@@ -70,7 +70,7 @@ view Meters(answers: [Answer], verdict: Habit?) {
   <figure>
     <figcaption>"On the {long_takes} long takes, you answered like a head that…"</figcaption>
     for habit in Habit.all {
-      fit = reading.fit(habit, answers)
+      fit = habits.fit(habit, answers)
       <div class="meter" class.chosen={verdict == habit}>
         <span class="habit">{wording.describe_head(fit.head)}</span>
         <span class="lamps">

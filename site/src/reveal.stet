@@ -1,9 +1,9 @@
 // Shows what really happened, once the player has answered.
 import icons { Icon }
+import ./buttons { SongButton }
 import ./drift { Mark }
 import ./game
-import ./learn_screen { SongButton }
-import ./reading { Answer }
+import ./habits { Answer }
 import ./roll { AnswerComparison, MarkComparison }
 import ./wording
 

@@ -96,7 +96,7 @@ test "hearing what he covered replays the take, with only his part changed" {
   expect tab.count(css(".lane:has(.cover) .playhead")) == 1 and tab.count(css(".bubble")) == 0
   (covered, uncovered) = (Speaker.play.calls[0].args.samples, Speaker.play.calls[1].args.samples)
   expect covered != uncovered and covered[9 * one_beat..] == uncovered[9 * one_beat..]
-  expect tab.name_of(css(".marks")) == "0 right out of 1"
+  expect tab.name_of(css(".tally")) == "0 right out of 1"
 }
 
 test "what he covered is the song as it would have played on, over a quiet announcer" {
@@ -131,7 +131,7 @@ test "only the confirmed mark is kept, and the song comes back where it was due"
   expect tab.is_visible("He talked for 16 beats, so that's a drift of -13%.")
   expect tab.attribute(css("line.mark"), "x1") == "19" and tab.attribute(css(".due"), "x1") == "21"
   expect tab.texts(css(".flagged small")) == ["your mark, 19 beats in", "due here, 21 beats in"]
-  expect tab.name_of(css(".marks")) == "6 of 8 marked" and tab.count(css(".marks .off")) == 1
+  expect tab.name_of(css(".tally")) == "6 of 8 marked" and tab.count(css(".tally .off")) == 1
 
   plays = Speaker.play.calls.size
   tab.press("right")

@@ -21,7 +21,7 @@ test "the game goes on when nothing can be saved" {
   tab.set_storage_full(true)
   tab.click("Start taping")
   answer_takes(tab, "ac")
-  expect tab.name_of(css(".marks")) == "2 right out of 2"
+  expect tab.name_of(css(".tally")) == "2 right out of 2"
 }
 
 test "a shelf from an earlier version is kept and added to, and clearing erases it too" {

@@ -1,7 +1,7 @@
 // The tapes that a player has begun, with their answers on side A and their marks on side B.
 import json { Json }
 import ./drift { Mark }
-import ./reading { Answer }
+import ./habits { Answer }
 import ./song { SongNumber }
 import ./tape { Side, TapeSide, answers_per_tape, marks_per_tape }
 

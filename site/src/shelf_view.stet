@@ -1,7 +1,7 @@
 import widgets/dialog
 import ./drift
 import ./game
-import ./reading
+import ./habits
 import ./shelf { ShelvedTape }
 import ./song { SongNumber }
 import ./tape { Side, TapeSide }
@@ -16,7 +16,7 @@ pub view ShelfView() {
       <button class="ghost small" on.click={await clear_if_sure()}>"Clear the shelf"</button>
     </header>
     if a_sides.size > 1 {
-      verdict = reading.verdict(a_sides.flat_map(tape => tape.answers))
+      verdict = habits.verdict(a_sides.flat_map(tape => tape.answers))
       <Pooled side={:a} count={a_sides.size} headline={wording.habit_headline(verdict)}/>
     }
 
@@ -66,7 +66,7 @@ view Spine(number: SongNumber, tape: ShelvedTape) {
 }
 
 fn standing(tape: ShelvedTape, side: Side) -> Text {
-  score = "{reading.score(tape.answers)} of {tape.answers.size}"
+  score = "{habits.score(tape.answers)} of {tape.answers.size}"
   match (side, tape.is_finished(side)) {
     (:a, true) => score
     (:a, false) => "{score} so far"

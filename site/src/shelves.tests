@@ -3,9 +3,9 @@ import json
 import test_tabs { BrowserTab }
 import ./cut { Gap }
 import ./drift { Mark }
+import ./habits { Answer }
 import ./heads { Head }
 import ./listening { listen }
-import ./reading { Answer }
 import ./shelf { Shelf }
 import ./song { SongNumber }
 import ./tape { Tape }

@@ -5,7 +5,7 @@ import extra/data_table
 import ./deck
 import ./drift { Mark }
 import ./game
-import ./reading { Answer }
+import ./habits { Answer }
 import ./wording
 
 data AnswerRow { number: Int, talk: Int, music: Text, said: Text, result: Text }

@@ -1,4 +1,4 @@
-.counter {
+.take-count {
   display: flex;
   flex-wrap: wrap;
   justify-content: space-between;
@@ -12,9 +12,9 @@
   text-transform: uppercase;
 }
 
-.marks { display: flex; gap: 0.15rem }
+.tally { display: flex; gap: 0.15rem }
 
-.marks span {
+.tally span {
   display: grid;
   place-content: center;
   width: 1.1rem;
@@ -25,9 +25,9 @@
   font-size: 0.65rem;
 }
 
-.marks .right { background: var(--music) }
-.marks .wrong { background: var(--announcer) }
-.marks .off { background: var(--mark) }
+.tally .right { background: var(--music) }
+.tally .wrong { background: var(--announcer) }
+.tally .off { background: var(--mark) }
 
 .slider { border-radius: 0.4rem; outline-color: var(--mark); cursor: pointer; touch-action: none; user-select: none }
 

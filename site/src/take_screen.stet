@@ -4,7 +4,7 @@ import ./cut { Outcome }
 import ./deck
 import ./drift { Mark }
 import ./game { Progress }
-import ./reading { Answer, score }
+import ./habits { Answer, score }
 import ./reveal { AnswerReveal, MarkReveal }
 import ./roll { MarkRoll, TakeRoll }
 import ./tape { answers_per_tape, marks_per_tape }
@@ -26,7 +26,7 @@ pub fn step_keys() -> List<Command<Int>> {
 }
 
 pub view TakeScreen() {
-  <div class="counter">
+  <div class="take-count">
     <span>"Take {game.take_index + 1} of {game.side.takes}"</span>
     match game.side {
       :a => <AnswerTally answers={game.answers}/>
@@ -43,7 +43,7 @@ pub view TakeScreen() {
 }
 
 view AnswerTally(answers: [Answer]) {
-  <span class="marks" role="img" aria-label="{score(answers)} right out of {answers.size}">
+  <span class="tally" role="img" aria-label="{score(answers)} right out of {answers.size}">
     for i in 0..answers_per_tape {
       match answers.get(i) {
         some(answer) if answer.is_right() => <span class="right"><Icon name={icons.check}/></span>
@@ -55,7 +55,7 @@ view AnswerTally(answers: [Answer]) {
 }
 
 view MarkTally(marks: [Mark]) {
-  <span class="marks" role="img" aria-label="{marks.size} of {marks_per_tape} marked">
+  <span class="tally" role="img" aria-label="{marks.size} of {marks_per_tape} marked">
     for i in 0..marks_per_tape {
       match marks.get(i)?.beats_ahead() {
         some(0) => <span class="right"><Icon name={icons.check}/></span>

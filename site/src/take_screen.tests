@@ -55,8 +55,8 @@ test "a wrong answer is marked, and the next take starts from the top" {
   wait_for_return(tab)
   tab.click("Carried on")
   expect heading(tab) == "Yes! It carried on."
-  expect tab.name_of(css(".marks")) == "1 right out of 2"
-  expect tab.count(css(".marks .wrong + .right")) == 1
+  expect tab.name_of(css(".tally")) == "1 right out of 2"
+  expect tab.count(css(".tally .wrong + .right")) == 1
 }
 
 test "a take that ends in a hidden tab waits for its answer" {
@@ -76,10 +76,10 @@ test "a number key answers, but not too early and not twice, and Enter goes on" 
   wait_for_return(tab)
   tab.press("3")
   tab.press("1")
-  expect tab.name_of(css(".marks")) == "1 right out of 1"
+  expect tab.name_of(css(".tally")) == "1 right out of 1"
   tab.press("enter")
   tab.press("1")
-  expect tab.is_visible("Take 2 of 10") and tab.name_of(css(".marks")) == "1 right out of 1"
+  expect tab.is_visible("Take 2 of 10") and tab.name_of(css(".tally")) == "1 right out of 1"
 }
 
 // The music returns 4.9 seconds in.

@@ -1,9 +1,9 @@
-// Puts cuts and readings into words.
+// Puts cuts, places and verdicts into words.
 import ./cut { Cut }
 import ./damage { Loss }
 import ./drift { Mark, Verdict }
+import ./habits { Answer }
 import ./heads { Habit, Head }
-import ./reading { Answer }
 
 pub fn describe_jump(cut: Cut) -> Text {
   label = cut.outcome().label

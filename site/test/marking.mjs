@@ -12,7 +12,7 @@ async function markTakes() {
   // All that's drawn at this beat, apart from the count of takes, his words and the cones.
   async function pictureAt(beat) {
     await playTo((beat * 60) / 110);
-    return pictureWithout(".counter, .shelf, .bubble p, .on-air g.moving");
+    return pictureWithout(".take-count, .shelf, .bubble p, .on-air g.moving");
   }
 
   const played = [];

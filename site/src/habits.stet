@@ -1,4 +1,4 @@
-// Reads how the tune runs in a player's head, by finding which imaginary head answers as they do.
+// Finds a player's habit from their answers on side A, by which imaginary head answers as they do.
 import json { Json }
 import ./cut { Cut, Outcome }
 import ./heads { Habit, Head, heads_with }

@@ -1,0 +1,16 @@
+// Buttons that more than one screen has.
+import icons { Icon }
+import ./deck
+import ./game
+
+pub view SongButton(...button) {
+  is_playing = game.song_beat is not none
+  <button on.click={if is_playing { deck.eject() } else { game.play_song() }} ...>
+    <Icon name={if is_playing { icons.square } else { icons.play }}/>
+    if is_playing { "Stop the song" } else { "Play the song" }
+  </button>
+}
+
+pub view FlipButton() {
+  <button on.click={game.flip()}><Icon name={icons.repeat}/>"Flip the tape"</button>
+}
