@@ -269,8 +269,8 @@ $ stet build && SITE=site/tmp/site site/test/marking.mjs
 
 * side B: an answer on side A erases the marks
 @ shelf.stet
-- answers: answers + [answer], marks: @marks_on(number) }
-+ answers: answers + [answer] }
+- :answer(answer) => answers.push(answer)
++ :answer(answer) => (answers, marks) = (answers + [answer], [])
 $ stet prove site/src/shelf.stet
 
 * side B: the bare address doesn't wait for what a crash took

@@ -10,6 +10,7 @@ import ./drift { Mark }
 import ./habits { Answer }
 import ./recording { Master }
 import ./saved
+import ./shelf { Response }
 import ./signal { samples_per_millisecond }
 import ./song { SongNumber, song_count }
 import ./tape { Side, Tape, TapeSide }
@@ -35,10 +36,11 @@ pub live tape = Tape(@number)
 live beat_size = band.samples_per_beat(@tape.song.tempo)
 live master = Master { samples: band.perform(@tape.song), beat_size: @beat_size }
 
-pub live answers = @shelved.answers_to(@number)
-pub live marks = @shelved.marks_on(@number)
-pub live takes_done = if @side == :a { @answers.size } else { @marks.size }
-pub live is_finished = @takes_done == @side.takes
+live given = @shelved.tape(@number)
+pub live answers = @given.answers
+pub live marks = @given.marks
+pub live takes_done = @given.takes_done(@side)
+pub live is_finished = @given.is_finished(@side)
 
 var is_taping = false
 pub var take_index = 0
@@ -156,10 +158,12 @@ fn stop_taping() {
   @take_index = 0
 }
 
+fn save(response: Response) {
+  saved.change(it => it.record(@number, @tape.song.title, @take_index, response))
+}
+
 pub fn say(said: Outcome) {
-  if @progress != :returned { return }
-  (song, index, given) = (@tape.song, @take_index, Answer { cut: @cut, said })
-  saved.change(it => it.record(song.number, song.title, index, given))
+  if @progress == :returned { save(:answer(Answer { cut: @cut, said })) }
 }
 
 // The mark can go from where he cut in to the song's end, and stops at either.
@@ -176,8 +180,7 @@ pub fn step_mark(step: Int) {
 
 pub fn confirm_mark() {
   beat = @marked_beat else return
-  (song, index, given) = (@tape.song, @take_index, Mark { gap: @cut.gap, beat })
-  saved.change(it => it.record_mark(song.number, song.title, index, given))
+  save(:mark(Mark { gap: @cut.gap, beat }))
 
   // The shelf refuses a mark if another tab has just erased the earlier ones.
   if @mark is some(mark) {

@@ -124,7 +124,7 @@ test "only the confirmed mark is kept, and the song comes back where it was due"
   step_mark_to(tab, 24)
   confirm_at(tab, 19)
   saved = json.decode<Shelf>(tab.stored(:unsent, "shelf") else "")
-  expect saved.marks_on(1).map(mark => mark.beat) == [21, 21, 24, 26, 16, 19]
+  expect saved.tape(1).marks.map(mark => mark.beat) == [21, 21, 24, 26, 16, 19]
   expect Speaker.play.calls.last()?.args.samples == song[21 * one_beat..27 * one_beat]
   expect tab.attribute(css(".playhead"), "x1") == "21"
   expect heading(tab) == "Your mark was 2 beats behind."

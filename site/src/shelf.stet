@@ -19,46 +19,42 @@ pub fn ShelvedTape.takes_done(self, side: Side) -> Size {
 
 pub fn ShelvedTape.is_finished(self, side: Side) -> Bool { @takes_done(side) == side.takes }
 
-pub fn Shelf.answers_to(self, number: SongNumber) -> List<Answer> {
-  @tapes.get(number)?.answers else []
+// A tape that isn't on the shelf has nothing on either side.
+pub fn Shelf.tape(self, number: SongNumber) -> ShelvedTape {
+  @tapes.get(number) else ShelvedTape { title: "", answers: [] }
 }
 
-pub fn Shelf.marks_on(self, number: SongNumber) -> List<Mark> { @tapes.get(number)?.marks else [] }
+// What a player gives for a take: an answer on side A, or a confirmed mark on side B.
+pub type Response = answer(Answer) | mark(Mark)
 
-// Only the first answer to a take counts, whichever tab it comes from.
-pub fn Shelf.record(edit self, number: SongNumber, title: Str, take_index: Int, answer: Answer) {
-  spec earlier = old @answers_to(number)
-  claim if take_index == earlier.size and take_index < answers_per_tape {
-    @answers_to(number) == earlier + [answer] and @answered_last == TapeSide { number, side: :a }
-  } else {
-    identical(self, old self)
+// Only the first response to a take counts, whichever tab it comes from.
+pub fn Shelf.record(edit self, number: SongNumber, title: Str, take_index: Int, given: Response) {
+  spec earlier = old @tape(number)
+  claim match given {
+    :answer(answer) if take_index == earlier.answers.size and take_index < answers_per_tape => {
+      @tape(number) == ShelvedTape { ..earlier, title, answers: earlier.answers + [answer] }
+        and @answered_last == TapeSide { number, side: :a }
+    }
+    :mark(mark) if take_index == earlier.marks.size and take_index < marks_per_tape => {
+      @tape(number) == ShelvedTape { ..earlier, title, marks: earlier.marks + [mark] }
+        and @answered_last == TapeSide { number, side: :b }
+    }
+    else => identical(self, old self)
   }
 
-  claim @marks_on(number) == old @marks_on(number)
   claim every other, tape in old @tapes { other == number or @tapes.get(other) == tape }
 
-  answers = @answers_to(number)
-  if take_index != answers.size or take_index >= answers_per_tape { return }
-  @tapes[number] = ShelvedTape { title, answers: answers + [answer], marks: @marks_on(number) }
-  @answered_last = TapeSide { number, side: :a }
-}
-
-// Likewise, only the first mark that's confirmed counts.
-pub fn Shelf.record_mark(edit self, number: SongNumber, title: Str, take_index: Int, mark: Mark) {
-  spec earlier = old @marks_on(number)
-  claim if take_index == earlier.size and take_index < marks_per_tape {
-    @marks_on(number) == earlier + [mark] and @answered_last == TapeSide { number, side: :b }
-  } else {
-    identical(self, old self)
+  side: Side = if given is :answer(_) { :a } else { :b }
+  shelved = @tape(number)
+  if take_index != shelved.takes_done(side) or shelved.is_finished(side) { return }
+  var answers = shelved.answers, marks = shelved.marks
+  match given {
+    :answer(answer) => answers.push(answer)
+    :mark(mark) => marks.push(mark)
   }
 
-  claim @answers_to(number) == old @answers_to(number)
-  claim every other, tape in old @tapes { other == number or @tapes.get(other) == tape }
-
-  marks = @marks_on(number)
-  if take_index != marks.size or take_index >= marks_per_tape { return }
-  @tapes[number] = ShelvedTape { title, answers: @answers_to(number), marks: marks + [mark] }
-  @answered_last = TapeSide { number, side: :b }
+  @tapes[number] = ShelvedTape { title, answers, marks }
+  @answered_last = TapeSide { number, side }
 }
 
 // The side that was answered last, if it still has takes to answer. A shelf from before side B

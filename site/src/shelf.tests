@@ -16,13 +16,13 @@ test "only the side that was answered last is picked up again, and only if it's 
 
 test "an answer that's refused doesn't count as the last" {
   var shelf = shelf_with([answered(7, 1), answered(3, 1), answered(7, 1)])
-  shelf.record_mark(7, "Tape 7", 1, marked_right(7, 2).marks[1])
+  shelf.record(7, "Tape 7", 1, :mark(marked_right(7, 2).marks[1]))
   expect shelf.unfinished() == TapeSide { number: 3, side: :a }
 }
 
 test "each side's answers leave the other's alone" {
   shelf = shelf_with([answered(7, 2), marked_right(7, 3), answered(7, 3)])
-  expect shelf.answers_to(7) == answered(7, 3).answers and shelf.marks_on(7).size == 3
+  expect shelf.tape(7).answers == answered(7, 3).answers and shelf.tape(7).marks.size == 3
 }
 
 test "saving keeps the answers, the tapes' order and the side that was answered last" {
@@ -35,6 +35,6 @@ test "a shelf from before side B opens, and picks up the tape that was begun las
   answer = `{"cut":{"gap":{"leaves":6,"returns":12},"talk":3},"said":"back"}`
   tape = `{"title":"Old","answers":[` + answer + `]}`
   shelf = json.decode<Shelf>(`{"tapes":[[9,` + tape + `],[4,` + tape + `]]}`)
-  expect shelf.answers_to(9).size == 1 and shelf.marks_on(9).is_empty()
+  expect shelf.tape(9).answers.size == 1 and shelf.tape(9).marks.is_empty()
   expect shelf.unfinished() == TapeSide { number: 4, side: :a }
 }

@@ -47,8 +47,8 @@ pub fn shelf_with(sides: [Played]) -> Shelf {
   var shelf = Shelf {}
   for side in sides {
     title = side.title else Tape(side.number).song.title
-    for i, answer in side.answers { shelf.record(side.number, title, i, answer) }
-    for i, mark in side.marks { shelf.record_mark(side.number, title, i, mark) }
+    for i, answer in side.answers { shelf.record(side.number, title, i, :answer(answer)) }
+    for i, mark in side.marks { shelf.record(side.number, title, i, :mark(mark)) }
   }
 
   shelf
