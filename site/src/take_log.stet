@@ -24,31 +24,23 @@ fn answer_row(number: Int, answer: Answer) -> AnswerRow {
 pub view AnswerLog(answers: [Answer]) {
   live rows = List.filled_by(answers.size, i => answer_row(i + 1, answers[i]))
   live columns = [
-    data_table.column("number", "Take"),
-    data_table.column("talk", "He talked for"),
     data_table.column("music", "The song"),
     data_table.column("said", "You said"),
     data_table.column("result", "Result"),
-    data_table.actions_column("Hear it again"),
   ]
-  live log = data_table.table(@rows, row => "{row.number}", @columns)
 
-  <data_table.Table class="log" table={@log} label="The takes">
-    view cell(row, field) {
+  <TakeLog rows={@rows} number_of={row => row.number} side_columns={@columns}>
+    view side_cell(row, field) {
+      is_right = answers[row.number - 1].is_right()
       match field {
-        "number" => "Take {row.number}"
-        "talk" => <span class="talk">"{row.talk} beats"</span>
+        "music" => "{row.music}"
         "said" => <span class="said">{row.said}</span>
-        "result" => <span
-          class={if answers[row.number - 1].is_right() { "right" } else { "wrong" }}
-        >
+        else => <span class={if is_right { "right" } else { "wrong" }}>
           {row.result}
         </span>
-        "actions" => <HearButton index={row.number - 1}/>
-        else => "{@log.cell_text(row, field)}"
       }
     }
-  </data_table.Table>
+  </TakeLog>
 }
 
 data MarkRow { number: Int, talk: Int, ahead: Int, due: Int, drift: Int }
@@ -67,25 +59,42 @@ fn mark_row(number: Int, mark: Mark) -> MarkRow {
 pub view MarkLog(marks: [Mark]) {
   live rows = List.filled_by(marks.size, i => mark_row(i + 1, marks[i]))
   live columns = [
-    data_table.column("number", "Take"),
-    data_table.column("talk", "He talked for"),
     data_table.column("ahead", "Your mark"),
     data_table.column("due", "Beats into the song"),
     data_table.column("drift", "Drift"),
-    data_table.actions_column("Hear it again"),
   ]
-  live log = data_table.table(@rows, row => "{row.number}", @columns)
+
+  <TakeLog rows={@rows} number_of={row => row.number} side_columns={@columns}>
+    view side_cell(row, field) {
+      mark = marks[row.number - 1]
+      match field {
+        "ahead" => <span class.right={row.ahead == 0}>{wording.describe_mark(mark)}</span>
+        "due" => <span class="places">"Due at {row.due}, marked {mark.beat}"</span>
+        else => "{wording.describe_drift(row.drift)}"
+      }
+    }
+  </TakeLog>
+}
+
+// Either side's rows have a `number` and a `talk`, and that side draws the columns after those.
+view TakeLog<Row: fields.Fields + Owned + Copy>(
+  rows: List<Row>,
+  number_of: fn(Row) -> Int,
+  side_columns: [data_table.Column],
+  side_cell: view(Row, Text),
+) {
+  live columns = [data_table.column("number", "Take"), data_table.column("talk", "He talked for")]
+    + side_columns
+    + [data_table.actions_column("Hear it again")]
+  live log = data_table.table(rows, row => "{number_of(row)}", @columns)
 
   <data_table.Table class="log" table={@log} label="The takes">
     view cell(row, field) {
-      mark = marks[row.number - 1]
       match field {
-        "number" => "Take {row.number}"
-        "talk" => <span class="talk">"{row.talk} beats"</span>
-        "ahead" => <span class.right={row.ahead == 0}>{wording.describe_mark(mark)}</span>
-        "due" => <span class="places">"Due at {row.due}, marked {mark.beat}"</span>
-        "drift" => "{wording.describe_drift(row.drift)}"
-        else => <HearButton index={row.number - 1}/>
+        "number" => "Take {number_of(row)}"
+        "talk" => <span class="talk">"{@log.cell_text(row, field)} beats"</span>
+        "actions" => <HearButton index={number_of(row) - 1}/>
+        else => side_cell(row, field)
       }
     }
   </data_table.Table>
