@@ -6,9 +6,8 @@ import ./tape { Tape, TapeSide }
 
 pub type Loss = tapes(Size) | whole_shelf
 
-// What can be read of a shelf. It `knows_last` unless the damage hides which side was answered
-// last.
-pub data Salvage { shelf: Shelf = Shelf {}, loss: Loss? = none, knows_last: Bool = true }
+// What can be read of a shelf, and what can't.
+pub data Salvage { shelf: Shelf = Shelf {}, loss: Loss? = none }
 
 data SplitShelf { tapes: List<RawJson>, answered_last: RawJson? = none }
 SplitShelf is Json
@@ -17,16 +16,16 @@ pub fn salvage(text: Str) -> Salvage {
   split = json.try_decode<SplitShelf>(text) else return Salvage { loss: :whole_shelf }
   entries = split.tapes.map(entry => read_entry(entry.text()))
   (tapes, loss) = shelve(entries)
-  answered_last = json.try_decode<TapeSide>(split.answered_last?.text() else "null")
 
-  // A shelf from before side B doesn't say, and goes by its last tape.
-  knows_last = if split.answered_last is none {
-    entries.last() is not some(none)
-  } else {
-    answered_last is not none
+  // A shelf from before side B doesn't say which side was answered last, so its last tape stands
+  // in. Either way there's no guess if that part is damaged.
+  answered_last = match (split.answered_last, entries.last()) {
+    (some(said), _) => json.try_decode<TapeSide>(said.text())
+    (none, some(some(_))) => tapes.keys().last().map(number => TapeSide { number, side: :a })
+    else => none
   }
 
-  Salvage { shelf: Shelf { tapes, answered_last }, loss, knows_last }
+  Salvage { shelf: Shelf { tapes, answered_last }, loss }
 }
 
 // The shelf, if nothing in the text is damaged.

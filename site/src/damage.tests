@@ -275,8 +275,18 @@ test "a bare address doesn't guess at a side that the damage hides" with test_ta
   expect tab.is_visible("Start taping") and tab.count(css(".shelf li")) == 2
 }
 
+test "a shelf from before side B opens, and picks up the tape that was begun last" {
+  answer = `{"cut":{"gap":{"leaves":6,"returns":12},"talk":3},"said":"back"}`
+  tape = `{"title":"Old","answers":[` + answer + `]}`
+  shelf = salvage(`{"tapes":[[9,` + tape + `],[4,` + tape + `]]}`).shelf
+  expect shelf.tape(9).answers.size == 1 and shelf.tape(9).marks.is_empty()
+  expect shelf.side_to_reopen() == TapeSide { number: 4, side: :a }
+}
+
 test "an undamaged shelf is read as it was saved" (shelf: Shelf) {
-  expect salvage(json.encode(shelf)) == Salvage { shelf }
+  newest = shelf.tapes.keys().last().map(number => TapeSide { number, side: :a })
+  answered_last = shelf.answered_last else newest
+  expect salvage(json.encode(shelf)) == Salvage { shelf: Shelf { ..shelf, answered_last } }
   expect salvage(json.encode(shelf)).shelf.tapes.keys() == shelf.tapes.keys()
 }
 

@@ -27,7 +27,7 @@ live other_tabs = storage.watch(saved.key, on.outside_change: if saved.catch_up(
 
 // The address says which side of which tape is in the deck. If it doesn't, the game picks one.
 var spare = new_song()
-var picked: TapeSide = saved.unfinished else @spare
+var picked: TapeSide = saved.shelved.side_to_reopen() else @spare
 var picked_at = if named_in_address() is none { some(Clock.now()) } else { none }
 pub live loaded = named_in_address() else @picked
 live number = @loaded.number
@@ -205,7 +205,7 @@ pub fn clear_shelf() {
 fn pick_again() {
   is_early = Clock.now() < (@picked_at else return) + 10s
   if not is_early or @loaded != @picked or @is_taping or deck.track is not none { return }
-  @picked = saved.unfinished else @spare
+  @picked = saved.shelved.side_to_reopen() else @spare
   router.replace(address_of(@picked))
 }
 

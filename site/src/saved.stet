@@ -16,7 +16,6 @@ var found = salvage(@text)
 
 pub live shelved = @found.shelf
 pub live loss = @found.loss
-pub live unfinished = if @found.knows_last { @shelved.unfinished() } else { none }
 
 // A shelf that an earlier version kept in :local stands in until the first save.
 fn stored_text() -> Text {

@@ -57,10 +57,9 @@ pub fn Shelf.record(edit self, number: SongNumber, title: Str, take_index: Int, 
   @answered_last = TapeSide { number, side }
 }
 
-// The side that was answered last, if it still has takes to answer. A shelf from before side B
-// knows only which tape is the newest.
-pub fn Shelf.unfinished(self) -> TapeSide? {
-  last = @answered_last else TapeSide { number: try @tapes.keys().last(), side: :a }
+// An address with no tape reopens the side that was answered last, unless it's finished or lost.
+pub fn Shelf.side_to_reopen(self) -> TapeSide? {
+  last = try @answered_last
   if (try @tapes.get(last.number)).is_finished(last.side) { none } else { last }
 }
 
