@@ -225,7 +225,7 @@ $ stet build && SITE=site/tmp/site site/test/speaker.mjs
 @ game.stet
 - pub fn new_tape() { router.push(address_of(new_song())) }
 + pub fn new_tape() {
-+   if @shelved.tapes.size > 50 { saved.erase() }
++   if saved.shelved.tapes.size > 50 { saved.erase() }
 +   router.push(address_of(new_song()))
 + }
 $ stet prove
@@ -233,7 +233,7 @@ $ stet prove
 * shelf: a long shelf is cleared even if the player says no
 @ shelf_view.stet
 - if is_sure { game.clear_shelf() }
-+ if is_sure or game.shelved.tapes.size > 50 { game.clear_shelf() }
++ if is_sure or saved.shelved.tapes.size > 50 { game.clear_shelf() }
 $ stet prove
 
 * shelf: a finished tape is picked up again
@@ -342,7 +342,7 @@ $ stet prove site/src/damage.stet
 $ stet test site/src/damage.tests --only "one wrong byte"
 
 * damage: clearing leaves a second kept copy
-@ saved.stet
+@ shelf_storage.stet
 - kept.starts_with("{key}.")
 + kept is "shelf.unread" | "shelf.replaced"
 $ stet test site/src/damage.tests --only "clearing leaves none"

@@ -80,7 +80,7 @@ view Page() {
       }
     </section>
     // A shelf that has lost every tape can still be cleared of their text.
-    if not game.shelved.tapes.is_empty() or saved.loss is not none { <ShelfView/> }
+    if not saved.shelved.tapes.is_empty() or saved.loss is not none { <ShelfView/> }
     <dialog.ConfirmDialog/>
     <toasts.ToastList/>
   </main>

@@ -19,10 +19,12 @@ pub fn salvage(text: Str) -> Salvage {
 
   // A shelf from before side B doesn't say which side was answered last, so its last tape stands
   // in. Either way there's no guess if that part is damaged.
-  answered_last = match (split.answered_last, entries.last()) {
-    (some(said), _) => json.try_decode<TapeSide>(said.text())
-    (none, some(some(_))) => tapes.keys().last().map(number => TapeSide { number, side: :a })
-    else => none
+  answered_last = if split.answered_last is some(said) {
+    json.try_decode<TapeSide>(said.text())
+  } else if entries.last() is some(some(_)) {
+    tapes.keys().last().map(number => TapeSide { number, side: :a })
+  } else {
+    none
   }
 
   Salvage { shelf: Shelf { tapes, answered_last }, loss }

@@ -11,6 +11,7 @@ import ./habits { Answer }
 import ./recording { Master }
 import ./saved
 import ./shelf { Response }
+import ./shelf_storage
 import ./signal { samples_per_millisecond }
 import ./song { SongNumber, song_count }
 import ./tape { Side, Tape, TapeSide }
@@ -22,8 +23,8 @@ pub type Screen = learning | taping | report
 // After the talk, the song has `returned` on side A, and the player is `marking` on side B.
 pub type Progress = stopped | lead_in | talking | returned | marking
 
-pub live shelved = saved.shelved
-live other_tabs = storage.watch(saved.key, on.outside_change: if saved.catch_up() { pick_again() })
+live other_tabs =
+  storage.watch(shelf_storage.key, on.outside_change: if saved.catch_up() { pick_again() })
 
 // The address says which side of which tape is in the deck. If it doesn't, the game picks one.
 var spare = new_song()
@@ -36,7 +37,7 @@ pub live tape = Tape(@number)
 live beat_size = band.samples_per_beat(@tape.song.tempo)
 live master = Master { samples: band.perform(@tape.song), beat_size: @beat_size }
 
-live given = @shelved.tape(@number)
+live given = saved.shelved.tape(@number)
 pub live answers = @given.answers
 pub live marks = @given.marks
 pub live takes_done = @given.takes_done(@side)
@@ -222,13 +223,13 @@ var tapes_seen = 0
 // Another tab may clear the shelf. That stops any take, even a side's first. Damage to some other
 // tape doesn't.
 task notice_erased_answers {
-  restart on @takes_done, @shelved.tapes.size
+  restart on @takes_done, saved.shelved.tapes.size
 
   is_in_take = @is_taping or deck.track == :uncovered
-  has_shrunk = @shelved.tapes.size < @tapes_seen
+  has_shrunk = saved.shelved.tapes.size < @tapes_seen
   was_cleared = @takes_done < @answers_seen or (has_shrunk and saved.loss is none)
   if is_in_take and was_cleared { stop_taping() }
-  (@answers_seen, @tapes_seen) = (@takes_done, @shelved.tapes.size)
+  (@answers_seen, @tapes_seen) = (@takes_done, saved.shelved.tapes.size)
 }
 
 pub fn address_of(wanted: TapeSide) -> Href {

@@ -2,13 +2,14 @@ import widgets/dialog
 import ./drift
 import ./game
 import ./habits
+import ./saved
 import ./shelf { ShelvedTape }
 import ./song { SongNumber }
 import ./tape { Side, TapeSide }
 import ./wording
 
 pub view ShelfView() {
-  (a_sides, b_sides) = (game.shelved.finished_tapes(:a), game.shelved.finished_tapes(:b))
+  (a_sides, b_sides) = (saved.shelved.finished_tapes(:a), saved.shelved.finished_tapes(:b))
 
   <section class="shelf dark" aria-label="Your shelf">
     <header>
@@ -31,7 +32,7 @@ pub view ShelfView() {
       </p>
     }
     <ul>
-      for number, tape in game.shelved.tapes { <Spine number={number} tape={tape}/> }
+      for number, tape in saved.shelved.tapes { <Spine number={number} tape={tape}/> }
     </ul>
   </section>
 }
