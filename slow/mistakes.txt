@@ -222,11 +222,11 @@ $ stet build && SITE=site/tmp/site site/test/speaker.mjs
 $ stet build && SITE=site/tmp/site site/test/speaker.mjs
 
 * shelf: a new tape wipes a long shelf
-@ game.stet
-- pub fn new_tape() { router.push(address_of(new_song())) }
+@ address.stet
+- pub fn new_tape() { router.push(link_to(new_song())) }
 + pub fn new_tape() {
 +   if saved.shelved.tapes.size > 50 { saved.erase() }
-+   router.push(address_of(new_song()))
++   router.push(link_to(new_song()))
 + }
 $ stet prove
 
@@ -274,7 +274,7 @@ $ stet build && SITE=site/tmp/site site/test/marking.mjs
 $ stet prove site/src/shelf.stet
 
 * side B: the bare address doesn't wait for what a crash took
-@ game.stet
+@ address.stet
 - (@picked_at else return) + 10s
 + (@picked_at else return) + 0s
 $ stet test site/src/address.tests --only "come back"

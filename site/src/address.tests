@@ -1,4 +1,3 @@
-// Which side of which tape an address opens.
 import test_tabs { css, wait }
 import ./listening { FakeSpeaker, heading, listen, miss_first_take, one_beat, open_game }
 import ./shelves { answered, marked, marked_right, old_shelf, store_shelf }

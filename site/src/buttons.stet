@@ -1,5 +1,6 @@
 // Buttons that more than one screen has.
 import icons { Icon }
+import ./address
 import ./deck
 import ./game
 
@@ -12,5 +13,5 @@ pub view SongButton(...button) {
 }
 
 pub view FlipButton() {
-  <button on.click={game.flip()}><Icon name={icons.repeat}/>"Flip the tape"</button>
+  <button on.click={address.flip()}><Icon name={icons.repeat}/>"Flip the tape"</button>
 }

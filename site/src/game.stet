@@ -1,6 +1,6 @@
 // The state of the game, and the moves that a player can make.
-import router
 import storage
+import ./address
 import ./babble { Babble }
 import ./band
 import ./counter
@@ -13,8 +13,7 @@ import ./saved
 import ./shelf { Response }
 import ./shelf_storage
 import ./signal { samples_per_millisecond }
-import ./song { SongNumber, song_count }
-import ./tape { Side, Tape, TapeSide }
+import ./tape { Tape }
 import ./tune { beats_per_phrase, song_beats }
 
 pub type Screen = learning | taping | report
@@ -23,16 +22,14 @@ pub type Screen = learning | taping | report
 // After the talk, the song has `returned` on side A, and the player is `marking` on side B.
 pub type Progress = stopped | lead_in | talking | returned | marking
 
-live other_tabs =
-  storage.watch(shelf_storage.key, on.outside_change: if saved.catch_up() { pick_again() })
+live other_tabs = storage.watch(shelf_storage.key, on.outside_change: hear_other_tab())
 
-// The address says which side of which tape is in the deck. If it doesn't, the game picks one.
-var spare = new_song()
-var picked: TapeSide = saved.shelved.side_to_reopen() else @spare
-var picked_at = if named_in_address() is none { some(Clock.now()) } else { none }
-pub live loaded = named_in_address() else @picked
-live number = @loaded.number
-pub live side = @loaded.side
+fn hear_other_tab() {
+  if saved.catch_up() and not @is_taping and deck.track is none { address.pick_again() }
+}
+
+live number = address.loaded.number
+pub live side = address.loaded.side
 pub live tape = Tape(@number)
 live beat_size = band.samples_per_beat(@tape.song.tempo)
 live master = Master { samples: band.perform(@tape.song), beat_size: @beat_size }
@@ -189,32 +186,15 @@ pub fn confirm_mark() {
   }
 }
 
-pub fn new_tape() { router.push(address_of(new_song())) }
-
-pub fn flip() {
-  router.push(address_of(TapeSide { number: @number, side: @side.other() }))
-}
-
 pub fn clear_shelf() {
   stop_taping()
   saved.erase()
 }
 
-// After a crash, the latest answers come back a moment after the page opens and the game has
-// picked. That looks just like another tab's save, so it counts only early on, while the deck is
-// untouched.
-fn pick_again() {
-  is_early = Clock.now() < (@picked_at else return) + 10s
-  if not is_early or @loaded != @picked or @is_taping or deck.track is not none { return }
-  @picked = saved.shelved.side_to_reopen() else @spare
-  router.replace(address_of(@picked))
-}
-
 task load_tape {
-  restart on @loaded
+  restart on address.loaded
 
   stop_taping()
-  if named_in_address() is none { router.replace(address_of(@loaded)) }
 }
 
 var answers_seen = 0
@@ -230,21 +210,4 @@ task notice_erased_answers {
   was_cleared = @takes_done < @answers_seen or (has_shrunk and saved.loss is none)
   if is_in_take and was_cleared { stop_taping() }
   (@answers_seen, @tapes_seen) = (@takes_done, saved.shelved.tapes.size)
-}
-
-pub fn address_of(wanted: TapeSide) -> Href {
-  if wanted.side == :a { "?tape={wanted.number}" } else { "?tape={wanted.number}&side=b" }
-}
-
-fn named_in_address() -> TapeSide? {
-  named = try SongNumber.of(try (try router.query("tape")).to_int())
-  TapeSide { number: named, side: side_in_address() }
-}
-
-fn side_in_address() -> Side {
-  if router.query("side") == "b" { :b } else { :a }
-}
-
-fn new_song() -> TapeSide {
-  TapeSide { number: 1 + Random.below(song_count), side: side_in_address() }
 }

@@ -1,4 +1,5 @@
 import icons { Icon }
+import ./address
 import ./buttons { FlipButton, SongButton }
 import ./deck
 import ./game
@@ -32,7 +33,7 @@ pub view LearnScreen() {
       <Icon name={icons.cassette_tape}/>
       if game.takes_done == 0 { "Start taping" } else { "Go on with take {game.takes_done + 1}" }
     </button>
-    <button on.click={game.new_tape()}><Icon name={icons.radio}/>"Try another song"</button>
+    <button on.click={address.new_tape()}><Icon name={icons.radio}/>"Try another song"</button>
     <FlipButton/>
   </div>
   <p class="rules">

@@ -2,6 +2,7 @@ import browser
 import icons { Icon }
 import router
 import widgets/toasts
+import ./address
 import ./buttons { FlipButton }
 import ./drift { Mark }
 import ./game
@@ -18,7 +19,7 @@ pub view ReportScreen() {
     }
   </div>
   <div class="controls">
-    <button class="primary" on.click={game.new_tape()}>
+    <button class="primary" on.click={address.new_tape()}>
       <Icon name={icons.cassette_tape}/>"Tape a new song"
     </button>
     <button on.click={await copy_link()}>

@@ -1,4 +1,5 @@
 import widgets/dialog
+import ./address
 import ./drift
 import ./game
 import ./habits
@@ -52,7 +53,7 @@ view Spine(number: SongNumber, tape: ShelvedTape) {
     </div>
     for side in Side.all {
       shelved = TapeSide { number, side }
-      <a href={game.address_of(shelved)} aria-current={if shelved == game.loaded { "page" }}>
+      <a href={address.link_to(shelved)} aria-current={if shelved == address.loaded { "page" }}>
         <span>
           <span class="sr-only">"{tape.title}, Tape {number}, "</span>"Side {side.label} "
         </span>
