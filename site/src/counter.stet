@@ -1,12 +1,22 @@
-// What the boombox's tape counter reads.
+// Where a track has got to in the song, and what the boombox's tape counter reads.
 import ./babble { Babble }
 import ./cut { Cut }
 import ./deck { Track }
 import ./recording { Master }
 import ./tune { beats_per_phrase }
 
+// The beat of the song at which a track begins. The counter and the playheads both go on from this.
+pub fn first_beat(track: Track, cut: Cut) -> Int {
+  match track {
+    :song | :interrupted | :until_silence | :uncovered => 0
+    :phrase(phrase) => phrase * beats_per_phrase
+    :from_mark(beat) => beat
+    :comeback => cut.gap.returns
+  }
+}
+
 // The song's place once `heard` whole beats of a track have gone by, or none if it must be hidden.
-pub fn reading(track: Track, cut: Cut, heard: Int, is_answered: Bool) -> Int? {
+pub fn reading(track: Track, cut: Cut, heard: Int, has_ended: Bool, is_answered: Bool) -> Int? {
   spec is_take = track is :interrupted | :until_silence
   spec has_cut_in = is_take and heard >= cut.gap.leaves
 
@@ -18,12 +28,19 @@ pub fn reading(track: Track, cut: Cut, heard: Int, is_answered: Bool) -> Int? {
     place == if heard < cut.due() { heard } else { cut.gap.returns + heard - cut.due() }
   }
 
+  // Any other sound counts on from its own start. After a mark's, the counter goes back to the
+  // mark.
+  claim match track {
+    :song => result == heard
+    :phrase(phrase) => result == 8 * phrase + heard
+    :from_mark(beat) => result == if has_ended { beat } else { beat + heard }
+    :comeback => result == cut.gap.returns + heard
+    :interrupted | :until_silence | :uncovered => true
+  }
+
   match track {
-    :song => heard
-    :phrase(phrase) => phrase * beats_per_phrase + heard
-    :from_mark(beat) => beat + heard
-    :parked(beat) => beat
-    :comeback => cut.gap.returns + heard
+    :from_mark(_) if has_ended => first_beat(track, cut)
+    :song | :phrase(_) | :from_mark(_) | :comeback => first_beat(track, cut) + heard
     :uncovered => place_in_take(cut, heard)
     :interrupted | :until_silence => {
       // A number would keep count while he talks, and afterward it would give the answer away.
@@ -39,10 +56,11 @@ fn place_in_take(cut: Cut, heard: Int) -> Int {
 
 // Until they're answered, two takes with the same cut-in read alike at every moment. So the counter
 // tells nothing of how long he talks, where the song was due or where it came back.
-pub proof fn gives_nothing_away(track: Track, one: Cut, other: Cut, heard: Int) {
+pub proof fn gives_nothing_away(track: Track, one: Cut, other: Cut, heard: Int, has_ended: Bool) {
   require track is :interrupted | :until_silence | :from_mark(_)
   require one.gap.leaves == other.gap.leaves
-  claim reading(track, one, heard, false) == reading(track, other, heard, false)
+  claim reading(track, one, heard, has_ended, false)
+    == reading(track, other, heard, has_ended, false)
 }
 
 // Whenever a take on side A has a number, the sample that's sounding is from that beat of the song.
@@ -52,9 +70,10 @@ pub proof fn names_the_beat_heard(
   babble: Babble,
   heard: Size,
   into: Size,
+  has_ended: Bool,
 ) {
   require into < master.beat_size and heard < cut.due() + 6
-  claim if reading(:interrupted, cut, heard, true) is some(place) {
+  claim if reading(:interrupted, cut, heard, has_ended, true) is some(place) {
     0 <= place < 32
       and identical(
         master.record_interrupted(cut, babble)[heard * master.beat_size + into],

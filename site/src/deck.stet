@@ -3,7 +3,7 @@ import ./signal { sample_rate }
 import ./speaker { Speaker }
 
 // Side A's take is `interrupted`. Side B's plays `until_silence`, then `from_mark` at each move of
-// the mark, and last its `comeback`. A tape that's `parked` is silent, at a beat of the song.
+// the mark, and last its `comeback`.
 pub type Track =
   | song
   | phrase(Int)
@@ -12,7 +12,6 @@ pub type Track =
   | from_mark(Int)
   | comeback
   | uncovered
-  | parked(Int)
 
 // The latest track. It and its beat stay as they were when the deck stopped.
 pub var track: Track? = none
@@ -20,6 +19,10 @@ pub var beat = 0.0
 pub var level = 0.0
 pub var has_no_sound = false
 pub live is_playing = play.running
+
+// The beat of the song at which the tape was left, which counts only while there's no track.
+pub var left_at: Int? = none
+pub live is_untouched = @track is none and @left_at is none
 
 pub action play(chosen: Track, samples: List<F32>, beat_size: Size) {
   restart if running
@@ -45,9 +48,7 @@ pub fn eject() {
   @track = none
   @beat = 0.0
   @level = 0.0
+  @left_at = none
 }
 
-pub fn park(at: Int) {
-  eject()
-  @track = :parked(at)
-}
+pub fn leave_at(place: Int) { @left_at = place }

@@ -25,7 +25,7 @@ pub type Progress = stopped | lead_in | talking | returned | marking
 live other_tabs = storage.watch(shelf_storage.key, on.outside_change: hear_other_tab())
 
 fn hear_other_tab() {
-  if saved.catch_up() and not @is_taping and deck.track is none { address.pick_again() }
+  if saved.catch_up() and not @is_taping and deck.is_untouched { address.pick_again() }
 }
 
 live number = address.loaded.number
@@ -66,36 +66,38 @@ pub live progress: Progress = match deck.track {
   else => :stopped
 }
 
-// The mark is where the deck last played from, so it's gone once a take starts or stops.
-pub live marked_beat = if deck.track is some(:from_mark(beat)) { some(beat) } else { none }
-
 pub fn words_so_far() -> Text {
   samples = (deck.beat - F64(@cut.gap.leaves)) * F64(@beat_size)
   @babble.words_by(samples.to_int_clamped() / samples_per_millisecond)
 }
 
-// The beat of the song that's sounding, while the player is listening to the song by itself.
-pub live song_beat = match deck.track {
-  some(:song) if deck.is_playing => some(deck.beat)
-  some(:phrase(phrase)) if deck.is_playing => some(F64(phrase * beats_per_phrase) + deck.beat)
-  some(:from_mark(beat)) if deck.is_playing => some(F64(beat) + deck.beat)
+// How far along its picture the sound has got, while there is one.
+live playhead = match deck.track {
+  some(track) if deck.is_playing => some(F64(counter.first_beat(track, @cut)) + deck.beat)
   else => none
 }
 
-// How many beats of the take have gone by, while it's playing.
-pub live take_beat = match deck.track {
-  some(:interrupted | :uncovered) if deck.is_playing => some(deck.beat)
-  some(:comeback) if deck.is_playing => some(F64(@cut.due()) + deck.beat)
-  else => none
+// That's on the song's picture or on the take's. Side B's take has none, since it's still covered.
+pub live song_beat = if deck.track is some(:song | :phrase(_) | :from_mark(_)) {
+  @playhead
+} else {
+  none
+}
+
+pub live take_beat = if deck.track is some(:interrupted | :uncovered | :comeback) {
+  @playhead
+} else {
+  none
 }
 
 live is_answered = @take_index < @takes_done
 
 // The number on the tape counter, if it has one to give.
-pub live counted_beat: Int? = match deck.track {
-  some(:from_mark(beat)) if not deck.is_playing => beat
-  some(track) => counter.reading(track, @cut, deck.beat.floor().to_int_clamped(), @is_answered)
-  none => none
+pub live counted_beat = if deck.track is some(track) {
+  heard = deck.beat.floor().to_int_clamped()
+  counter.reading(track, @cut, heard, has_ended: not deck.is_playing, is_answered: @is_answered)
+} else {
+  deck.left_at
 }
 
 pub fn play_song() { deck.play(:song, @master.samples, @beat_size) }
@@ -106,6 +108,7 @@ pub fn play_phrase(phrase: Int) {
 }
 
 pub fn play_take() {
+  @marked_beat = none
   match @side {
     :a => deck.play(:interrupted, @master.record_interrupted(@cut, new_babble()), @beat_size)
     :b => deck.play(:until_silence, @master.record_until_silence(@cut, new_babble()), @beat_size)
@@ -147,13 +150,14 @@ pub fn go_on() {
 fn open_report() {
   ended_at = if deck.is_playing { none } else { @counted_beat }
   stop_taping()
-  if ended_at is some(beat) { deck.park(beat) }
+  if ended_at is some(beat) { deck.leave_at(beat) }
 }
 
 fn stop_taping() {
   deck.eject()
   @is_taping = false
   @take_index = 0
+  @marked_beat = none
 }
 
 fn save(response: Response) {
@@ -164,10 +168,14 @@ pub fn say(said: Outcome) {
   if @progress == :returned { save(:answer(Answer { cut: @cut, said })) }
 }
 
+// Where the mark is before it's confirmed. Starting or leaving a take removes it.
+pub var marked_beat: Int? = none
+
 // The mark can go from where he cut in to the song's end, and stops at either.
 pub fn move_mark(toward: Int) {
   if @progress != :marking { return }
   beat = toward.clamp(@cut.gap.leaves, song_beats)
+  @marked_beat = beat
   deck.play(:from_mark(beat), @master.record_from_mark(beat), @beat_size)
 }
 

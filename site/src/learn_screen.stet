@@ -7,7 +7,7 @@ import ./roll { SongRoll }
 import ./tune { beats_per_phrase, song_beats }
 
 pub view LearnScreen() {
-  live has_listened = deck.track is not none and not deck.is_playing
+  live has_listened = not deck.is_untouched and not deck.is_playing
 
   song = game.tape.song
 
