@@ -232,8 +232,8 @@ $ stet prove
 
 * shelf: a long shelf is cleared even if the player says no
 @ shelf_view.stet
-- if is_sure { game.clear_shelf() }
-+ if is_sure or saved.shelved.tapes.size > 50 { game.clear_shelf() }
+- if is_sure { screens.clear_shelf() }
++ if is_sure or saved.shelved.tapes.size > 50 { screens.clear_shelf() }
 $ stet prove
 
 * shelf: a finished tape is picked up again
@@ -300,7 +300,7 @@ $ stet build && SITE=site/tmp/site site/test/marking.mjs
 $ stet prove site/src/counter.stet
 
 * counter: it turns over half a beat early
-@ game.stet
+@ place.stet
 - deck.beat.floor()
 + deck.beat.round()
 $ stet build && SITE=site/tmp/site site/test/speaker.mjs

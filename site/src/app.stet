@@ -8,6 +8,7 @@ import ./learn_screen { LearnScreen }
 import ./recording { Master }
 import ./report_screen { ReportScreen }
 import ./saved
+import ./screens
 import ./shelf_view { ShelfView }
 import ./speaker { Speaker, WebAudio }
 import ./take_screen { TakeScreen, answer_keys, step_keys }
@@ -34,8 +35,8 @@ claim before deck.play(track, samples, _) {
 claim never uses Speaker.play except [deck.play]
 
 // The shelf changes only when a take is answered, or when the player has agreed to clear it.
-claim before game.clear_shelf() { dialog.confirm returned true }
-claim never uses Storage.set except [game.say, game.confirm_mark, game.clear_shelf]
+claim before screens.clear_shelf() { dialog.confirm returned true }
+claim never uses Storage.set except [game.say, game.confirm_mark, screens.clear_shelf]
 
 view Page() {
   var keys = shortcuts.Listener()
@@ -73,7 +74,7 @@ view Page() {
       if saved.loss is some(loss) {
         <p class="alert danger" role="alert">{wording.describe_loss(loss)}</p>
       }
-      match game.screen {
+      match screens.current {
         :learning => <LearnScreen/>
         :taping => <TakeScreen/>
         :report => <ReportScreen/>

@@ -1,5 +1,6 @@
 import ./deck
 import ./game
+import ./place
 import ./song { Song }
 import ./wording
 
@@ -30,14 +31,14 @@ pub view Boombox(song: Song) {
       }
       <path class="feet" d="M60 296 h70 M510 296 h70"/>
       <rect class="case" x="8" y="62" width="624" height="232" rx="18"/>
-      <TapeCounter beat={game.counted_beat}/>
+      <TapeCounter beat={place.on_counter}/>
       <Tuner station={song.number % 40}/>
       <Loudspeaker x={108}/>
       <Loudspeaker x={532}/>
       <Cassette song={song} turn={if hides_turns { 0.0 } else { deck.beat * 50.0 }}/>
     </svg>
     // A screen reader doesn't look inside the picture.
-    <p class="sr-only">"Tape counter: {wording.describe_place(game.counted_beat)}"</p>
+    <p class="sr-only">"Tape counter: {wording.describe_place(place.on_counter)}"</p>
     if is_on_air {
       <div class="bubble" aria-hidden="true"><p>{game.words_so_far()}</p></div>
     }

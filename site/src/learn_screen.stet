@@ -3,7 +3,9 @@ import ./address
 import ./buttons { FlipButton, SongButton }
 import ./deck
 import ./game
+import ./place
 import ./roll { SongRoll }
+import ./screens
 import ./tune { beats_per_phrase, song_beats }
 
 pub view LearnScreen() {
@@ -18,7 +20,7 @@ pub view LearnScreen() {
     </p>
   </hgroup>
   <div>
-    <SongRoll song={song} playhead={game.song_beat}/>
+    <SongRoll song={song} playhead={place.in_song}/>
     <div class="phrases">
       for phrase in 0..song_beats / beats_per_phrase {
         <button class="ghost small" on.click={game.play_phrase(phrase)}>
@@ -29,7 +31,7 @@ pub view LearnScreen() {
   </div>
   <div class="controls">
     <SongButton class.primary={not @has_listened}/>
-    <button class.primary={@has_listened} on.click={game.go_on()}>
+    <button class.primary={@has_listened} on.click={screens.go_on()}>
       <Icon name={icons.cassette_tape}/>
       if game.takes_done == 0 { "Start taping" } else { "Go on with take {game.takes_done + 1}" }
     </button>

@@ -4,7 +4,9 @@ import ./buttons { SongButton }
 import ./drift { Mark }
 import ./game
 import ./habits { Answer }
+import ./place
 import ./roll { AnswerComparison, MarkComparison }
+import ./screens
 import ./wording
 
 pub view AnswerReveal(answer: Answer) {
@@ -22,8 +24,8 @@ pub view AnswerReveal(answer: Answer) {
   <AnswerComparison
     song={game.tape.song}
     cut={answer.cut}
-    take_beat={game.take_beat}
-    song_beat={game.song_beat}
+    take_beat={place.in_take}
+    song_beat={place.in_song}
   />
   <Controls/>
 }
@@ -39,18 +41,14 @@ pub view MarkReveal(mark: Mark) {
     </p>
   </hgroup>
   <div class="has-flags">
-    <MarkComparison
-      song={game.tape.song}
-      mark={mark}
-      playhead={game.take_beat else game.song_beat}
-    />
+    <MarkComparison song={game.tape.song} mark={mark} playhead={place.in_take else place.in_song}/>
   </div>
   <Controls/>
 }
 
 view Controls() {
   <div class="controls">
-    <button class="primary" autofocus on.click={game.go_on()}>
+    <button class="primary" autofocus on.click={screens.go_on()}>
       if game.is_finished { "See how your head runs" } else { "Next take" }
       <Icon name={icons.arrow_right}/>
     </button>

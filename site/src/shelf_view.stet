@@ -4,6 +4,7 @@ import ./drift
 import ./game
 import ./habits
 import ./saved
+import ./screens
 import ./shelf { ShelvedTape }
 import ./song { SongNumber }
 import ./tape { Side, TapeSide }
@@ -84,5 +85,5 @@ fn clear_if_sure() {
     accept: "Erase them",
     is_destructive: true,
   )
-  if is_sure { game.clear_shelf() }
+  if is_sure { screens.clear_shelf() }
 }

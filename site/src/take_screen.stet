@@ -5,6 +5,7 @@ import ./deck
 import ./drift { Mark }
 import ./game { Progress }
 import ./habits { Answer, score }
+import ./place
 import ./reveal { AnswerReveal, MarkReveal }
 import ./roll { MarkRoll, TakeRoll }
 import ./tape { answers_per_tape, marks_per_tape }
@@ -171,7 +172,7 @@ view MarkSlider(leaves: Int) {
       song={game.tape.song}
       leaves={leaves}
       mark={game.marked_beat}
-      playhead={game.song_beat}
+      playhead={place.in_song}
     />
   </div>
 }
