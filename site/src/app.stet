@@ -5,6 +5,7 @@ import ./boombox { Boombox }
 import ./deck
 import ./game
 import ./learn_screen { LearnScreen }
+import ./other_tabs  // Nothing calls this. Its tasks start with the page.
 import ./recording { Master }
 import ./report_screen { ReportScreen }
 import ./saved

@@ -1,5 +1,4 @@
 // The tape that's in the deck, the take that's being played, and what the player gives for it.
-import storage
 import ./address
 import ./babble { Babble }
 import ./band
@@ -9,9 +8,7 @@ import ./drift { Mark }
 import ./habits { Answer }
 import ./recording { Master }
 import ./saved
-import ./screens
 import ./shelf { Response }
-import ./shelf_storage
 import ./signal { samples_per_millisecond }
 import ./tape { Tape }
 import ./tune { beats_per_phrase, song_beats }
@@ -135,25 +132,4 @@ pub fn confirm_mark() {
   if @mark is some(mark) {
     deck.play(:comeback, @master.record_comeback(mark.gap), @beat_size)
   }
-}
-
-live other_tabs = storage.watch(shelf_storage.key, on.outside_change: hear_other_tab())
-
-fn hear_other_tab() {
-  if saved.catch_up() and not screens.is_taping and deck.is_untouched { address.pick_again() }
-}
-
-var answers_seen = 0
-var tapes_seen = 0
-
-// Another tab may clear the shelf. That stops any take, even a side's first. Damage to some other
-// tape doesn't.
-task notice_erased_answers {
-  restart on @takes_done, saved.shelved.tapes.size
-
-  is_in_take = screens.is_taping or deck.track == :uncovered
-  has_shrunk = saved.shelved.tapes.size < @tapes_seen
-  was_cleared = @takes_done < @answers_seen or (has_shrunk and saved.loss is none)
-  if is_in_take and was_cleared { screens.stop_taping() }
-  (@answers_seen, @tapes_seen) = (@takes_done, saved.shelved.tapes.size)
 }

@@ -1,4 +1,3 @@
-// What a tab does when another answers, marks or clears the shelf.
 import json
 import test_tabs { css, wait }
 import ./listening {
