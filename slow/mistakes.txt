@@ -352,3 +352,35 @@ $ stet test site/src/damage.tests --only "clearing leaves none"
 - (width < 16.75rem)
 + (width < 1rem)
 $ stet build && SITE=site/tmp/site site/test/layout.mjs
+
+* counter: it stays where a mark's sound ended
+@ counter.stet
+- if has_ended => first_beat(track, cut)
++ if has_ended and heard < 2 => first_beat(track, cut)
+$ stet prove site/src/counter.stet
+
+* counter: the reading that a report kept comes back after a stop
+@ deck.stet
+-   @level = 0.0
+-   @left_at = none
++   @level = 0.0
+$ stet test site/src/counter.tests --only "a report kept"
+
+* side B: a mark outlasts starting the take again
+@ game.stet
+- pub fn play_take() {
+-   @marked_beat = none
++ pub fn play_take() {
+$ stet test site/src/marking.tests --only "removes its mark"
+
+* tabs: damage to another tape counts as a clearing
+@ saved.stet
+-  and latest.loss is none { @clearings
++  { @clearings
+$ stet test site/src/damage.tests --only "goes on taping"
+
+* tabs: nothing listens to other tabs
+@ app.stet
+- import ./other_tabs  //
++ //
+$ stet test site/src/other_tabs.tests --only "silences a take"

@@ -28,8 +28,7 @@ pub fn reading(track: Track, cut: Cut, heard: Int, has_ended: Bool, is_answered:
     place == if heard < cut.due() { heard } else { cut.gap.returns + heard - cut.due() }
   }
 
-  // Any other sound counts on from its own start. After a mark's, the counter goes back to the
-  // mark.
+  // Any other sound counts on from its own start, and a mark's goes back there when it ends.
   claim match track {
     :song => result == heard
     :phrase(phrase) => result == 8 * phrase + heard
